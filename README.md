@@ -1,0 +1,2 @@
+# cascade
+A stack of Bloom filters that tells an offline checker exactly which issued permits have been revoked.
