@@ -1,0 +1,77 @@
+// One layer of a cascade: a Bloom filter over 64-bit fingerprints.
+//
+// A fingerprint has `probe_count` probes, each of which names one bit. Adding it sets those bits,
+// and the filter says yes if they're all set. Files depend on where the probes land, so changing
+// `probe_hash` or `locate` takes a new version of the format.
+
+must not panic
+
+import splitmix
+
+// With this many probes, mistakes are already as rare as two equal fingerprints.
+pub const max_probes = 64
+
+// A filter over a handful of numbers gets this many bytes, since that often saves further layers.
+const min_size = 8
+
+pub type ProbeCount = Int where 1 <= it <= max_probes
+
+pub data Filter {
+  depth: Size,  // Its place in the stack, which makes its mistakes independent of other layers'.
+  probe_count: ProbeCount,
+  bits: List<u8>,
+} where bits.size > 0
+
+// Returns an empty filter, sized to tell `member_count` fingerprints from `other_count` others.
+pub fn Filter.new(depth: Size, member_count: Size, other_count: Size) -> Filter {
+  probe_count = best_probe_count(member_count, other_count)
+
+  // 23/16 is about 1/ln 2. That many bits for each probe leaves half of the bits set.
+  size = (i128(member_count) * probe_count * 23 + 127) / 128
+  Filter { depth, probe_count, bits: List.filled(max(Int(size), min_size), u8(0)) }
+}
+
+// Each probe halves the mistakes, and costs 1.44 bits a member. A mistake costs about 3 bits in
+// later layers, so probes pay until there are no more mistakes than members.
+fn best_probe_count(member_count: Size, other_count: Size) -> ProbeCount {
+  for count in 1..max_probes {
+    if u64(other_count) >> count <= member_count { return count }
+  }
+
+  max_probes
+}
+
+pub fn Filter.add(edit self, fingerprint: u64) {
+  for probe in 0..@probe_count {
+    (offset, mask) = locate(probe_hash(fingerprint, @depth, probe), @bits.size)
+    @bits[offset] |= mask
+  }
+}
+
+// Returns true for every fingerprint that was added, and for some that weren't.
+pub fn Filter.may_have(self, fingerprint: u64) -> Bool {
+  for probe in 0..@probe_count {
+    if not @is_set(fingerprint, probe) { return false }
+  }
+
+  true
+}
+
+inline fn Filter.is_set(self, fingerprint: u64, probe: Size) -> Bool {
+  (offset, mask) = locate(probe_hash(fingerprint, @depth, probe), @bits.size)
+  (@bits[offset] & mask) != 0
+}
+
+// The fingerprint seeds a SplitMix64 stream, and each probe of each layer has its own item of it.
+inline fn probe_hash(fingerprint: u64, depth: Size, probe: Size) -> u64 {
+  position = u64(depth) * max_probes + u64(probe) + 1
+  splitmix.mix(fingerprint +% position *% splitmix.increment)
+}
+
+// The hash's high bits choose a byte, with no division, and its low bits choose a bit of that byte.
+inline fn locate(hash: u64, size: Size) -> (Size, u8) {
+  require size > 0
+  claim result.0 < size
+
+  (Size(hash.mul_high(u64(size))), u8(1) << Int(hash & 7))
+}

@@ -1,0 +1,32 @@
+fn filter_of(depth: Size, members: [u64], other_count: Size) -> Filter {
+  var filter = Filter.new(depth, members.size, other_count)
+  for member in members { filter.add(member) }
+  filter
+}
+
+fn numbers(from: Size, count: Size) -> List<u64> { List.filled_by(count, i => u64(from + i)) }
+
+test "a filter never says no to a member" (depth: Size, members: List<u64>, other_count: Size) {
+  filter = filter_of(depth, members, other_count)
+  expect members.all(member => filter.may_have(member))
+}
+
+test "probes are added until there are no more mistakes than members" {
+  expect best_probe_count(1_000, 0) == 1 and best_probe_count(1_000, 2_000) == 1
+  expect best_probe_count(1_000, 2_002) == 2 and best_probe_count(1_000, 100_000) == 7
+  expect best_probe_count(1, 1 << 56) == 56
+}
+
+test "each probe halves the mistakes" {
+  others = numbers(2_000, 32_000)
+  filter = filter_of(0, numbers(0, 2_000), others.size)
+  expect filter.probe_count == 4 and filter.bits.size == 1_438
+  expect 1_800 < others.count(other => filter.may_have(other)) < 2_200
+}
+
+test "layers at different depths make independent mistakes" {
+  members = numbers(0, 2_000)
+  first = filter_of(0, members, 4_000)
+  second = filter_of(1, members, 4_000)
+  expect 900 < numbers(2_000, 4_000).count(n => first.may_have(n) and second.may_have(n)) < 1_100
+}
