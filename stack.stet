@@ -1,0 +1,106 @@
+// The stack of filters that tells two groups of numbers apart.
+//
+// Layer 0 holds the smaller group. Layer 1 holds the numbers of the larger group that layer 0 lets
+// through, layer 2 holds those of the smaller group that layer 1 lets through, and so on. So the
+// first layer that says no to a number gives its group. The exact set acts as a last layer that
+// makes no mistakes.
+
+must not panic
+
+import xxh
+import ./bloom { Filter }
+
+pub type Status = valid | revoked
+
+// A number that was given as both valid and revoked.
+pub data Conflict { number: Text }
+
+Conflict is Shown {
+  fn text(self) -> Text { "permit {@number} is listed as both valid and revoked" }
+}
+
+pub data Stack {
+  smaller_group: Status,
+  layers: List<Filter>,
+  exact: Set<Text>,  // It's empty unless the layers stopped shrinking the mistakes.
+}
+
+// Returns the status of a number that the stack was built from. Any other gets an arbitrary one.
+pub fn Stack.status(self, number: Str) -> Status {
+  fingerprint = fingerprint_of(number)
+  for depth, layer in @layers {
+    if not layer.may_have(fingerprint) { return opposite(@group_at(depth)) }
+  }
+
+  last_group = @group_at(@layers.size)
+  if @exact.has(number) { last_group } else { opposite(last_group) }
+}
+
+// Returns the group whose numbers a layer holds.
+fn Stack.group_at(self, depth: Size) -> Status {
+  if depth % 2 == 0 { @smaller_group } else { opposite(@smaller_group) }
+}
+
+table opposite(status: Status) -> Status {
+  :valid   => :revoked
+  :revoked => :valid
+}
+
+// A number's text is hashed once for all layers. No layer can part two numbers that have the same
+// fingerprint, so those end up in the exact set.
+fn fingerprint_of(number: Str) -> u64 { xxh.xxh64(number) }
+
+// A number that the layers so far haven't settled.
+type Candidate { fingerprint: u64, number: Str }
+
+fn candidate(number: Str) -> Candidate { Candidate { fingerprint: fingerprint_of(number), number } }
+
+pub fn build(valid: [Str], revoked: [Str]) -> Stack fails Conflict {
+  tested claim fails == Set.of(valid).has_any(Set.of(revoked))
+  tested claim if succeeds { valid.all(number => result.status(number) == :valid) }
+  tested claim if succeeds { revoked.all(number => result.status(number) == :revoked) }
+
+  if revoked.size <= valid.size {
+    separate(revoked, valid, :revoked)
+  } else {
+    separate(valid, revoked, :valid)
+  }
+}
+
+fn separate(smaller: [Str], larger: [Str], smaller_group: Status) -> Stack fails Conflict {
+  claim terminates
+
+  // The next layer has to say yes to `members`, and should say no to `others`.
+  var layers = List<Filter>()
+  var members = smaller.map(candidate), others = larger.map(candidate)
+  while not members.is_empty() {
+    decreases members.size + others.size
+
+    layer = layer_over(members, layers.size, others.size)
+    mistakes = others.filter(other => layer.may_have(other.fingerprint))
+    if mistakes.size == others.size { break }
+    layers.push(layer)
+    (members, others) = (mistakes, members)
+  }
+
+  Stack { smaller_group, layers, exact: exact_set(members, others) }
+}
+
+fn layer_over(members: [Candidate], depth: Size, other_count: Size) -> Filter {
+  var layer = Filter.new(depth, members.size, other_count)
+  for member in members { layer.add(member.fingerprint) }
+  layer
+}
+
+// A number that's in both groups gets through every layer, so this is the only place to look.
+fn exact_set(members: [Candidate], others: [Candidate]) -> Set<Text> fails Conflict {
+  // Sorting keeps the order of the input from showing in the file.
+  var exact = Set<Text>()
+  for number in members.map(member => member.number).sorted() { exact.add(number) }
+
+  for other in others {
+    if exact.has(other.number) { fail Conflict { number: other.number } }
+  }
+
+  exact
+}

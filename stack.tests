@@ -1,0 +1,54 @@
+import ./samples { borrowed, numbered, twins }
+
+fn checked_stack(valid: [Text], revoked: [Text]) -> Stack {
+  stack = build(borrowed(valid), borrowed(revoked))
+  expect valid.all(number => stack.status(number) == :valid)
+  expect revoked.all(number => stack.status(number) == :revoked)
+  stack
+}
+
+test "every known number gets the right answer" (register: Map<Text, Status>) {
+  _ = checked_stack(
+    register.filter((_, status) => status == :valid).keys(),
+    register.filter((_, status) => status == :revoked).keys(),
+  )
+}
+
+test "the first layer is over the smaller group, whichever that is" {
+  valid_count = each(0, 1, 2, 30, 400)
+  revoked_count = each(0, 1, 2, 30, 400)
+  stack = checked_stack(numbered("V", valid_count), numbered("R", revoked_count))
+  expect stack.smaller_group == if valid_count < revoked_count { :valid } else { :revoked }
+}
+
+test "ordinary numbers take many layers, and none is stored exactly" {
+  stack = checked_stack(numbered("V", 3_000), numbered("R", 1_000))
+  expect stack.layers.size > 8 and stack.exact.is_empty()
+}
+
+test "numbers that no layer can part are stored exactly, and no others are" {
+  var valid = numbered("V", 500), revoked = numbered("R", each(0, 50, 1_000))
+  for (left, right) in twins {
+    expect fingerprint_of(left) == fingerprint_of(right)
+    valid.push(left)
+    revoked.push(right)
+  }
+
+  exact = checked_stack(valid, revoked).exact
+  expect exact.size == 3 and twins.all(((left, right)) => exact.has(left) != exact.has(right))
+}
+
+test "a first layer that stops nothing is left out" {
+  stack = checked_stack([twins[0].0], [twins[0].1])
+  expect stack.layers.is_empty() and stack.exact.keys() == [twins[0].1]
+}
+
+test "a number may be repeated within its group" {
+  _ = checked_stack(List.filled(100, "a") + numbered("V", 20), numbered("R", 50).repeat(each(2, 9)))
+}
+
+test "a number in both groups is refused" {
+  valid = numbered("V", each(0, 500)) + ["both"]
+  revoked = ["both"] + numbered("R", each(0, 100))
+  expect build(borrowed(valid), borrowed(revoked)) fails Conflict { number: "both" }
+}
