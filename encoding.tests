@@ -1,4 +1,4 @@
-import ./samples { borrowed, numbered, twins }
+import ./samples { numbered, twins }
 
 const no_time = [u8(0); 8]
 
@@ -7,7 +7,7 @@ fn read_body(body: [u8]) -> File { read_file(envelope.seal(:file, body)) }
 fn sample_stack() -> Stack {
   valid = numbered("V", 60) + [twins[0].0]
   revoked = numbered("R", 20) + [twins[0].1]
-  stack.build(borrowed(valid), borrowed(revoked))
+  stack.build(valid, revoked)
 }
 
 test "a file is read back as it was written" (cutoff: Moment) {

@@ -10,5 +10,3 @@ pub const twins: List<(Text, Text)> = [
 pub fn numbered(prefix: Str, count: Size) -> List<Text> {
   List.filled_by(count, i => "{prefix}{i}")
 }
-
-pub fn borrowed(numbers: [Text]) -> List<Str> { numbers.map(number => number[..]) }

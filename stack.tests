@@ -1,7 +1,7 @@
-import ./samples { borrowed, numbered, twins }
+import ./samples { numbered, twins }
 
 fn checked_stack(valid: [Text], revoked: [Text]) -> Stack {
-  stack = build(borrowed(valid), borrowed(revoked))
+  stack = build(valid, revoked)
   expect valid.all(number => stack.status(number) == :valid)
   expect revoked.all(number => stack.status(number) == :revoked)
   stack
@@ -50,5 +50,5 @@ test "a number may be repeated within its group" {
 test "a number in both groups is refused" {
   valid = numbered("V", each(0, 500)) + ["both"]
   revoked = ["both"] + numbered("R", each(0, 100))
-  expect build(borrowed(valid), borrowed(revoked)) fails Conflict { number: "both" }
+  expect build(valid, revoked) fails Conflict { number: "both" }
 }

@@ -1,0 +1,42 @@
+import ./samples { numbered, twins }
+
+const cutoff = Moment.from_seconds(1_798_761_600)  // The start of 2027
+const earlier = cutoff - 24h
+
+fn small_file() -> List<u8> { build(["A-1", "A-2", "A-3"], ["A-4"], cutoff) }
+
+test "every known permit gets the right answer from the file" {
+  valid = numbered("V", each(0, 40, 600)) + [twins[0].0, "", "Straße 7"]
+  revoked = numbered("R", each(0, 40, 600)) + [twins[0].1, "v1", "V1 "]
+  checker = Checker.open(build(valid, revoked, cutoff))
+  expect valid.all(number => checker.check(number, earlier) == :valid)
+  expect revoked.all(number => checker.check(number, earlier) == :revoked)
+}
+
+test "a permit issued at the cutoff or later isn't covered" (number: Text) {
+  checker = Checker.open(small_file())
+  expect checker.cutoff() == cutoff
+  expect checker.check("A-4", cutoff - 1us) == :revoked
+  expect checker.check(number, cutoff) == :not_covered
+  expect checker.check(number, cutoff + 24h * 365_000) == :not_covered
+}
+
+test "an empty register makes a file" {
+  expect Checker.open(build([], [], cutoff)).check("A-1", cutoff) == :not_covered
+}
+
+test "a permit that's in both lists is named" {
+  expect build(["A-1", "A-2"], ["A-2"], cutoff) fails Conflict { number: "A-2" }
+}
+
+test "the order of the lists doesn't show in the file" {
+  valid = numbered("V", 300) + twins.map(pair => pair.0)
+  revoked = numbered("R", 50) + twins.map(pair => pair.1)
+  expect build(valid, revoked, cutoff) == build(valid.reversed(), revoked.reversed(), cutoff)
+}
+
+test "a damaged file is refused" {
+  var file = small_file()
+  file[20] ^= 1
+  expect Checker.open(file) fails :damaged
+}
