@@ -64,7 +64,7 @@ fn read_stack(edit input: Cursor) -> Stack {
 }
 
 // Runs a reader that has to use up the body exactly.
-fn read_whole<T: Owned>(
+pub fn read_whole<T: Owned>(
   body: [u8],
   reader: fn(edit Cursor) -> T fails Unreadable | cursor.Error,
 ) -> T fails Unreadable {
@@ -74,14 +74,14 @@ fn read_whole<T: Owned>(
   value
 }
 
-fn write_status(edit body: List<u8>, status: Status) {
+pub fn write_status(edit body: List<u8>, status: Status) {
   body.push(match status {
     :valid => 0
     :revoked => 1
   })
 }
 
-fn read_status(edit input: Cursor) -> Status {
+pub fn read_status(edit input: Cursor) -> Status {
   match input.u8() {
     0 => :valid
     1 => :revoked
@@ -89,6 +89,6 @@ fn read_status(edit input: Cursor) -> Status {
   }
 }
 
-fn read_number(edit input: Cursor) -> Text {
+pub fn read_number(edit input: Cursor) -> Text {
   input.length_prefixed().utf8() else fail Unreadable.damaged
 }
