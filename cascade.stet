@@ -2,6 +2,7 @@
 //
 //     file = cascade.build(valid, revoked, cutoff)     // At the register
 //     checker = cascade.Checker.open(file)             // On the inspector's device
+//     checker.update(cascade.Exceptions.decode(bytes))
 //     answer = checker.check("PERMIT-1042", issued)
 //
 // A permit's number is any text, and is compared byte for byte.
@@ -13,12 +14,28 @@ must not panic
 
 import ./encoding { File }
 import ./envelope
+import ./exceptions { last_status }
 import ./stack
 
+pub type Status = stack.Status
+pub type Exceptions = exceptions.Exceptions
+pub type Change = exceptions.Change
 pub type Conflict = stack.Conflict
 pub type Unreadable = envelope.Unreadable
 
 pub type Answer = valid | revoked | not_covered
+
+// Why a checker refused an exception table.
+pub type Mismatch = other_file | out_of_date
+
+Mismatch is Shown {
+  fn text(self) -> Text {
+    match self {
+      :other_file => "the exception table was made for another file"
+      :out_of_date => "the exception table doesn't continue the one that the checker has"
+    }
+  }
+}
 
 // Returns the file for checkers to download. Between them, the two lists have to hold every permit
 // that was issued before `cutoff`. Their order doesn't matter.
@@ -26,32 +43,61 @@ pub fn build(valid: [Str], revoked: [Str], cutoff: Moment) -> List<u8> fails Con
   encoding.write_file(cutoff, stack.build(valid, revoked))
 }
 
-pub type Checker { file: File }
+pub type Checker { file: File, pub readonly exceptions: Exceptions }
+  claim @exceptions.file_id == @file.id
 
-// Reads a file that `build` made.
-pub fn Checker.open(file: [u8]) -> Checker fails Unreadable {
+// Reads a file that `build` made. The checker starts with no exceptions.
+pub fn Checker.open(bytes: [u8]) -> Checker fails Unreadable {
+  claim if succeeds { result.exceptions.changes.is_empty() }
   claim terminates
 
-  Checker { file: encoding.read_file(file) }
+  file = encoding.read_file(bytes)
+  Checker { exceptions: exceptions.empty(file.id), file }
 }
 
 // The file covers the permits that were issued before this.
 pub fn Checker.cutoff(self) -> Moment { @file.cutoff }
+
+// Takes a later exception table for the same file. It's fine to skip tables, or to repeat the last.
+pub fn Checker.update(edit self, take later: Exceptions) fails Mismatch {
+  claim succeeds
+    == (later.file_id == @file.id and later.changes.starts_with(old @exceptions.changes))
+  claim if succeeds {
+    identical(@exceptions, later) and identical(@file, old @file)
+  }
+
+  claim if fails { identical(self, old self) }
+
+  if later.file_id != @file.id { fail :other_file }
+
+  // A table that's older, or was started afresh, could undo a revocation.
+  if not later.changes.starts_with(@exceptions.changes) { fail :out_of_date }
+  @exceptions = later
+}
 
 // Returns the status of the permit that has this number and was issued at this time. If only the
 // date is known, pass the last moment of that day.
 //
 // Careful: this can't spot a forgery. A number that was never issued may be called valid.
 pub fn Checker.check(self, number: Str, issued: Moment) -> Answer {
-  claim (result == :not_covered) == (issued >= @cutoff())
+  spec changed_to = last_status(@exceptions.changes, number)
+
+  claim if changed_to == :valid { result == :valid }
+  claim if changed_to == :revoked { result == :revoked }
+  claim (result == :not_covered) == (changed_to is none and issued >= @cutoff())
+  claim if changed_to is none and issued < @cutoff() {
+    (result == :revoked) == (@file.stack.status(number) == :revoked)
+  }
+
   claim never allocates
   claim terminates
 
+  if @exceptions.status(number) is some(status) { return answer_for(status) }
   if issued >= @file.cutoff { return :not_covered }
   answer_for(@file.stack.status(number))
 }
 
-table answer_for(status: stack.Status) -> Answer {
+table answer_for(status: Status) -> Answer {
   :valid   => :valid
   :revoked => :revoked
 }

@@ -40,3 +40,52 @@ test "a damaged file is refused" {
   file[20] ^= 1
   expect Checker.open(file) fails :damaged
 }
+
+test "exceptions revoke, reinstate and cover permits" {
+  var checker = Checker.open(small_file()), changes = Exceptions.new(small_file())
+  changes.record("A-1", :revoked)
+  changes.record("A-4", :valid)
+  changes.record("A-5", :valid)
+  changes.record("A-6", :revoked)
+  checker.update(Exceptions.decode(changes.encode()))
+
+  expect checker.check("A-1", earlier) == :revoked
+  expect checker.check("A-2", earlier) == :valid
+  expect checker.check("A-4", earlier) == :valid
+  expect checker.check("A-5", cutoff) == :valid
+  expect checker.check("A-6", cutoff) == :revoked
+  expect checker.check("A-7", cutoff) == :not_covered
+}
+
+test "an older table can't undo a revocation" {
+  var checker = Checker.open(small_file()), changes = Exceptions.new(small_file())
+  changes.record("A-4", :valid)
+  monday = changes.encode()
+  changes.record("A-4", :revoked)
+  checker.update(changes)
+  checker.update(changes)
+
+  expect checker.update(Exceptions.decode(monday)) fails :out_of_date
+  expect checker.check("A-4", earlier) == :revoked
+}
+
+test "a table that was started afresh can't undo one either, however long it is" {
+  var checker = Checker.open(small_file()), changes = Exceptions.new(small_file())
+  changes.record("A-1", :revoked)
+  checker.update(changes)
+
+  changes = Exceptions.new(small_file())
+  changes.record("A-2", :revoked)
+  changes.record("A-3", :revoked)
+  expect checker.update(changes) fails :out_of_date
+  expect checker.check("A-1", earlier) == :revoked
+}
+
+test "a table for last month's file is refused, even if the register is the same" {
+  var changes = Exceptions.new(build(["A-1", "A-2", "A-3"], ["A-4"], cutoff - 24h * 30))
+  changes.record("A-4", :valid)
+
+  var checker = Checker.open(small_file())
+  expect checker.update(changes) fails :other_file
+  expect checker.check("A-4", earlier) == :revoked
+}

@@ -30,11 +30,13 @@ pub spec fn last_status(changes: [Change], number: Str) -> Status? {
   if last.number == number { last.status } else { last_status(changes[..changes.size - 1], number) }
 }
 
+pub fn empty(file_id: u64) -> Exceptions { Exceptions { file_id } }
+
 // Starts an empty table for a file that `build` made.
 pub fn Exceptions.new(file: [u8]) -> Exceptions fails Unreadable {
   claim if succeeds { result.changes.is_empty() }
 
-  Exceptions { file_id: envelope.open(:file, file).checksum }
+  empty(envelope.open(:file, file).checksum)
 }
 
 // Records that a permit has been revoked, reinstated or newly issued.
@@ -76,7 +78,7 @@ pub fn Exceptions.decode(bytes: [u8]) -> Exceptions fails Unreadable {
   claim terminates
 
   encoding.read_whole(envelope.open(:exceptions, bytes).body, (edit input) => {
-    var exceptions = Exceptions { file_id: input.le64() }
+    var exceptions = empty(input.le64())
     for _ in 0..input.varint_size() {
       status = encoding.read_status(edit input)
       exceptions.record(encoding.read_number(edit input), status)
