@@ -1,0 +1,86 @@
+// Builds files for large registers, checks every permit, and prints the sizes and times.
+// An argument sets the number of permits, which is otherwise ten million.
+
+import cascade { Checker, Exceptions }
+
+const cutoff = Moment.from_seconds(1_798_761_600)
+const issued = cutoff - 24h
+
+type Register { valid: List<Str>, revoked: List<Str> }
+
+// Returns one number to a line, such as PERMIT-0000001042.
+fn numbers_text(count: Size) -> Text {
+  var text = ""
+  for serial in 0..count { text.add("PERMIT-{serial.zero_pad(10)}\n") }
+  text
+}
+
+fn register_of(numbers: Str, revoked_per_thousand: Int) -> Register {
+  var register = Register { valid: [], revoked: [] }
+  for serial, number in numbers.words() {
+    if serial % 1_000 < revoked_per_thousand {
+      register.revoked.push(number)
+    } else {
+      register.valid.push(number)
+    }
+  }
+
+  register
+}
+
+fn try_register(register: Register, max_bits_each: F64) {
+  start = Clock.monotonic()
+  file = cascade.build(register.valid, register.revoked, cutoff)
+  built = Clock.monotonic()
+  checker = Checker.open(file)
+  wrong = register.valid.count(number => checker.check(number, issued) != :valid)
+    + register.revoked.count(number => checker.check(number, issued) != :revoked)
+  checked = Clock.monotonic()
+
+  count = register.valid.size + register.revoked.size
+  bits_each = F64(8 * file.size) / F64(min(register.valid.size, register.revoked.size))
+  Console.print(
+    "{register.revoked.size.with_commas()} of {count.with_commas()} revoked: "
+      + "{file.size.with_commas()} bytes, {bits_each.to_fixed(1)} bits each of the smaller group, "
+      + "built in {(built - start).ms()} ms, {(checked - built).micros() * 1_000 / count} ns a check"
+  )
+
+  if wrong > 0 { panic("{wrong} permits got the wrong answer") }
+  if bits_each > max_bits_each { panic("the file is too large") }
+}
+
+// A recall of a tenth of all permits, made after the file was built.
+fn try_recall(register: Register) {
+  file = cascade.build(register.valid, register.revoked, cutoff)
+  recall_size = register.valid.size / 10
+
+  start = Clock.monotonic()
+  var changes = Exceptions.new(file), checker = Checker.open(file)
+  for number in register.valid[..recall_size] { changes.record(number, :revoked) }
+  bytes = changes.encode()
+  checker.update(Exceptions.decode(bytes))
+  Console.print(
+    "{recall_size.with_commas()} exceptions: {bytes.size.with_commas()} bytes, "
+      + "recorded and applied in {(Clock.monotonic() - start).ms()} ms"
+  )
+
+  for at, number in register.valid {
+    expected: cascade.Answer = if at < recall_size { :revoked } else { :valid }
+    if checker.check(number, issued) != expected { panic("{number} got the wrong answer") }
+  }
+}
+
+fn main() {
+  count = match Env.args() {
+    [] => 10_000_000
+    [given] => given.to_int() else panic("the argument has to be a number of permits")
+    else => panic("there can only be one argument")
+  }
+
+  numbers = numbers_text(count)
+  for (revoked_per_thousand, max_bits_each) in [(1, 19.0), (10, 14.0), (500, 5.2), (990, 14.0)] {
+    try_register(register_of(numbers, revoked_per_thousand), max_bits_each)
+  }
+
+  try_recall(register_of(numbers, 10))
+}
