@@ -14,6 +14,8 @@ pub const max_probes = 64
 // A filter over a handful of numbers gets this many bytes, since that often saves further layers.
 const min_size = 8
 
+const batch_size = 256
+
 pub type ProbeCount = Int where 1 <= it <= max_probes
 
 pub data Filter {
@@ -55,6 +57,39 @@ pub fn Filter.may_have(self, fingerprint: u64) -> Bool {
   }
 
   true
+}
+
+// Returns the items that `may_have` says yes to, in order.
+//
+// Half of all probes find their bit set, so a branch on one can't be predicted. This takes a batch
+// through one probe at a time instead, and drops the items that miss without branching.
+pub fn Filter.matches<T: Copy>(self, items: [T], fingerprint_of: pure fn(T) -> u64) -> List<T> {
+  tested claim result == items.filter(item => @may_have(fingerprint_of(item)))
+
+  var found = List<T>()
+  var fingerprints = [u64(0); batch_size], positions = [u8(0); batch_size]
+  for batch in items.chunks(batch_size) {
+    for at, item in batch {
+      fingerprints[at] = fingerprint_of(item)
+      positions[at] = u8(at)
+    }
+
+    var count = batch.size
+    for probe in 0..@probe_count {
+      var kept = 0
+      for at in 0..count {
+        position = positions[at]
+        positions[kept] = position
+        kept += Int(@is_set(fingerprints[position], probe))
+      }
+
+      count = kept
+    }
+
+    for position in positions[..count] { found.push(batch[position]) }
+  }
+
+  found
 }
 
 inline fn Filter.is_set(self, fingerprint: u64, probe: Size) -> Bool {

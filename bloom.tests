@@ -30,3 +30,9 @@ test "layers at different depths make independent mistakes" {
   second = filter_of(1, members, 4_000)
   expect 900 < numbers(2_000, 4_000).count(n => first.may_have(n) and second.may_have(n)) < 1_100
 }
+
+test "a batch gets the answers that its items would get one at a time" {
+  others = numbers(20, each(0, 1, batch_size - 1, batch_size, batch_size + 1, 1_000))
+  filter = filter_of(3, numbers(0, each(0, 40, 2_000)), others.size)
+  expect filter.matches(others, n => n) == others.filter(n => filter.may_have(n))
+}

@@ -7,8 +7,12 @@
 
 must not panic
 
+import parallel
 import xxh
 import ./bloom { Filter }
+
+// How many numbers a core tests against a layer at a time.
+const part_size = 1 << 14
 
 pub type Status = valid | revoked
 
@@ -46,14 +50,9 @@ table opposite(status: Status) -> Status {
   :revoked => :valid
 }
 
-// A number's text is hashed once for all layers. No layer can part two numbers that have the same
-// fingerprint, so those end up in the exact set.
+// All layers share one fingerprint, so that a check hashes its number once. No layer can part two
+// numbers that have the same one, so those end up in the exact set.
 fn fingerprint_of(number: Str) -> u64 { xxh.xxh64(number) }
-
-// A number that the layers so far haven't settled.
-type Candidate { fingerprint: u64, number: Str }
-
-fn candidate(number: Str) -> Candidate { Candidate { fingerprint: fingerprint_of(number), number } }
 
 pub fn build(valid: [Str], revoked: [Str]) -> Stack fails Conflict {
   tested claim fails == Set.of(valid).has_any(Set.of(revoked))
@@ -70,36 +69,50 @@ pub fn build(valid: [Str], revoked: [Str]) -> Stack fails Conflict {
 fn separate(smaller: [Str], larger: [Str], smaller_group: Status) -> Stack fails Conflict {
   claim terminates
 
-  // The next layer has to say yes to `members`, and should say no to `others`.
-  var layers = List<Filter>()
-  var members = smaller.map(candidate), others = larger.map(candidate)
-  while not members.is_empty() {
-    decreases members.size + others.size
+  // Each layer has to say yes to `members`, and should say no to `others`. After the first layer,
+  // those are the members of the one before. The larger group is never copied.
+  var layers = List<Filter>(), members = copy smaller, previous = List<Str>()
+  loop {
+    decreases members.size + if layers.is_empty() { larger.size } else { previous.size }
 
+    if members.is_empty() { return Stack { smaller_group, layers, exact: Set() } }
+    others = if layers.is_empty() { larger } else { previous[..] }
     layer = layer_over(members, layers.size, others.size)
-    mistakes = others.filter(other => layer.may_have(other.fingerprint))
-    if mistakes.size == others.size { break }
-    layers.push(layer)
-    (members, others) = (mistakes, members)
-  }
+    mistakes = mistakes_of(layer, others)
+    if mistakes.size >= others.size {
+      return Stack { smaller_group, layers, exact: exact_set(members, others) }
+    }
 
-  Stack { smaller_group, layers, exact: exact_set(members, others) }
+    layers.push(layer)
+    previous = replace(edit members, mistakes)
+  }
 }
 
-fn layer_over(members: [Candidate], depth: Size, other_count: Size) -> Filter {
+fn layer_over(members: [Str], depth: Size, other_count: Size) -> Filter {
   var layer = Filter.new(depth, members.size, other_count)
-  for member in members { layer.add(member.fingerprint) }
+  for member in members { layer.add(fingerprint_of(member)) }
   layer
 }
 
+// Returns the numbers that a layer lets through, using all cores.
+fn mistakes_of(layer: Filter, others: [Str]) -> List<Str> {
+  from others
+
+  parts = parallel.filled_by(others.size.ceil_div(part_size), part => {
+    layer.matches(others.chunk_up_to(part, part_size), fingerprint_of)
+  })
+
+  parts.flatten()
+}
+
 // A number that's in both groups gets through every layer, so this is the only place to look.
-fn exact_set(members: [Candidate], others: [Candidate]) -> Set<Text> fails Conflict {
+fn exact_set(members: [Str], others: [Str]) -> Set<Text> fails Conflict {
   // Sorting keeps the order of the input from showing in the file.
   var exact = Set<Text>()
-  for number in members.map(member => member.number).sorted() { exact.add(number) }
+  for number in members.sorted() { exact.add(number) }
 
-  for other in others {
-    if exact.has(other.number) { fail Conflict { number: other.number } }
+  for number in others {
+    if exact.has(number) { fail Conflict { number } }
   }
 
   exact
