@@ -70,14 +70,20 @@ pub fn Filter.matches<T: Copy>(self, items: [T], fingerprint_of: pure fn(T) -> u
   var fingerprints = [u64(0); batch_size], positions = [u8(0); batch_size]
   for batch in items.chunks(batch_size) {
     for at, item in batch {
+      invariant every i in 0..at { positions[i] < batch.size }
+
       fingerprints[at] = fingerprint_of(item)
       positions[at] = u8(at)
     }
 
     var count = batch.size
     for probe in 0..@probe_count {
+      invariant count <= batch.size and every i in 0..batch.size { positions[i] < batch.size }
+
       var kept = 0
       for at in 0..count {
+        invariant 0 <= kept <= at and every i in 0..batch.size { positions[i] < batch.size }
+
         position = positions[at]
         positions[kept] = position
         kept += Int(@is_set(fingerprints[position], probe))
