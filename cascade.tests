@@ -1,3 +1,4 @@
+import codec
 import ./samples { numbered, twins }
 
 const cutoff = Moment.from_seconds(1_798_761_600)  // The start of 2027
@@ -88,4 +89,19 @@ test "a table for last month's file is refused, even if the register is the same
   var checker = Checker.open(small_file())
   expect checker.update(changes) fails :other_file
   expect checker.check("A-4", earlier) == :revoked
+}
+
+// Files outlive the program that made them, so this one must never be regenerated.
+test "a file in the first format still gives the right answers" {
+  file = try codec.from_hex(
+    "52564b4601002034d2f6630600010403119e812ae5774fcab5063e7f8b3f698685a60108a148e8c43180048402"
+      + "0851090487000020100208000000000010002001104230303334333736556951557539613571feeaba25fc9f7d"
+  )
+
+  checker = Checker.open(file)
+  expect checker.cutoff() == cutoff
+  expect numbered("V", 150).all(number => checker.check(number, earlier) == :valid)
+  expect numbered("R", 30).all(number => checker.check(number, earlier) == :revoked)
+  expect checker.check(twins[0].0, earlier) == :valid
+  expect checker.check(twins[0].1, earlier) == :revoked
 }
