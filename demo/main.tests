@@ -1,0 +1,18 @@
+import system { FakeLog, FakeStdout }
+
+test "the exceptions change all three answers" {
+  var stdout = FakeStdout.new()
+  code = with Console = edit stdout, Log = FakeLog.new() { main() }
+  expect code == 0
+  expect stdout.out.utf8_lossy() == """
+    With a file of 199 bytes:
+      PERMIT-42 is valid
+      PERMIT-700 is revoked
+      PERMIT-10001 is not_covered
+    With an exception table of 59 bytes as well:
+      PERMIT-42 is revoked
+      PERMIT-700 is valid
+      PERMIT-10001 is valid
+
+    """
+}
