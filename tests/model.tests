@@ -25,17 +25,25 @@ fn expected_answer(known: Map<Text, Permit>, number: Str) -> Answer {
   if permit.status == :revoked { :revoked } else { :valid }
 }
 
-test "a checker shows the register as of its newest download" (steps: List<Step>) {
+test "a checker shows the register as of its newest download" (steps: List<Step>) { play(steps) }
+
+test "an exception that agrees with the file still makes a table newer" {
+  play([:set(0, :valid), :rebuild, :publish, :set(0, :valid), :publish, :download(0), :download(1)])
+}
+
+fn play(steps: [Step]) {
   var now = Moment.epoch(), register = Map<Text, Permit>()
   var file = file_for(register, now), changes = Exceptions.new(file), checker = Checker.open(file)
   var published = List<Published>(), build = 0, change_count = 0
+  var recorded = Map<Text, Status>()  // What has been recorded since the last build
   var known = Map<Text, Permit>(), known_count = 0
 
   for step in steps {
     match step {
       :set(serial, status) => {
         number = "P{serial}"
-        if register.get(number)?.status != status { change_count += 1 }
+        if recorded.get(number) != status { change_count += 1 }
+        recorded[number] = status
         register.get_or_insert(number, Permit { issued: now, status }).status = status
         changes.record(number, status)
       }
@@ -59,6 +67,7 @@ test "a checker shows the register as of its newest download" (steps: List<Step>
         file = file_for(register, now)
         changes = Exceptions.new(file)
         checker = Checker.open(file)
+        recorded.clear()
         build += 1
         (known, known_count) = (register, change_count)
       }
