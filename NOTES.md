@@ -13,3 +13,12 @@
 5. A damaged download is refused, and never crashes the checker.
 6. A revocation is never undone by an out-of-date exception table, or by one that was made for another file.
 7. The file is small: it grows with the smaller group, and hardly at all with the larger.
+
+## Other rules
+- If the two groups are the same size, the first layer holds the revoked one.
+- Layers stop at the first one that would let through all the numbers that it's meant to stop. The numbers that it would have held are stored exactly, and can be read from the file, as can those in an exception table.
+- The order of the lists doesn't change the file.
+- A number may be repeated within its list, though that can make the file larger. The empty text is a number like any other.
+- A listed permit that's checked with a time at or after the cutoff is reported as not covered.
+- Recording the status that a table already gives a permit adds nothing to it.
+- A file or a table in a format other than version 1 is refused, and the failure gives its version.

@@ -1,2 +1,73 @@
 # cascade
-A stack of Bloom filters that tells an offline checker exactly which issued permits have been revoked.
+A Stet package that tells an offline checker exactly which issued permits have been revoked. It builds a Bloom filter over the smaller of the valid and revoked groups, and then more filters that each correct the last one's mistakes. If they stop shrinking the mistakes, the rest are stored exactly. Ten million permits with 100,000 revoked make a file of 172 KB.
+
+Add it with `stet add DIR permits/cascade`, where DIR is this folder.
+
+```stet
+import permits/cascade { Checker, Exceptions }
+
+fn main() {
+  cutoff = Moment.from_seconds(1_798_761_600)  // The start of 2027
+
+  // The register builds a file from its valid numbers and its revoked ones.
+  file = cascade.build(["A-1", "A-2", "A-3"], ["A-4"], cutoff)
+
+  // An inspector checks a permit by its number and the time that it was issued.
+  var checker = Checker.open(file)
+  Console.print(checker.check("A-4", cutoff - 24h).name)  // revoked
+  Console.print(checker.check("A-5", cutoff + 24h).name)  // not_covered
+
+  // Later changes go out in a short table, which overrides the file.
+  var changes = Exceptions.new(file)
+  changes.record("A-1", :revoked)
+  download = changes.encode()
+
+  checker.update(Exceptions.decode(download))
+  Console.print(checker.check("A-1", cutoff - 24h).name)  // revoked
+}
+```
+demo/main.stet is a longer example.
+
+| Call | What it does |
+|-|-|
+| `build(valid, revoked, cutoff)` | Returns the file's bytes. It fails with `Conflict` if a number is in both lists. |
+| `Checker.open(file)` | Reads a file, or fails with `Unreadable`. |
+| `checker.check(number, issued)` | Returns `:valid`, `:revoked` or `:not_covered`. |
+| `checker.update(exceptions)` | Takes a later table. It fails with `Mismatch` if the table is for another file, or doesn't continue the one that the checker has. |
+| `checker.cutoff()`, `checker.exceptions` | Say what the checker knows. |
+| `Exceptions.new(file)` | Starts an empty table for a file. |
+| `exceptions.record(number, status)` | Revokes, reinstates or adds a permit. `status(number)` and `changes` read it back. |
+| `exceptions.encode()`, `Exceptions.decode(bytes)` | Write and read a table. `decode` fails with `Unreadable`. |
+
+## What's up to you
+- **List every permit that was issued before the cutoff.** A number that's in neither list but is checked with an earlier time gets an arbitrary answer. So this can't spot a forged or mistyped number.
+- **Use the time that a permit entered the register,** and not a backdated one. If permits only show a date, put the cutoff at midnight.
+- **Spell each number one way.** Numbers are compared byte for byte.
+- **Keep one table for each file,** and record in it every change since the cutoff, including those made during the build. To carry on after a restart, decode the last table that you published.
+- **Have a device save a table only after `update` accepts it,** and apply it again after a restart. Before it switches to a new file, it should compare cutoffs and get that file's table too.
+- **Sign the downloads, or send them over a trusted channel.** Their checksum only catches accidents.
+
+## Size and speed
+test/large.stet measured these on four cores, with numbers of 17 characters.
+
+| Permits | Revoked | File | Build | A check |
+|-:|-:|-:|-:|-:|
+| 10 million | 10,000 | 23 KB | 0.05 s | 45 ns |
+| 10 million | 100,000 | 172 KB | 0.07 s | 45 ns |
+| 10 million | 5 million | 2.7 MB | 0.5 s | 70 ns |
+| 100 million | 1 million | 1.7 MB | 1.1 s | 65 ns |
+
+An exception takes its number's length and about two bytes more. The formats are described at the top of envelope.stet, encoding.stet, exceptions.stet and bloom.stet.
+
+## What's proved
+- The last change recorded for a permit decides its answer, whatever the filters say and whenever it was issued. Recording one changes no other permit's exception.
+- A permit is reported as not covered exactly when it has no exception and was issued at the cutoff or later. The rest get the filters' answer.
+- A checker accepts a table exactly when it has the file's checksum and begins with all the changes that the checker already has. A refused table changes nothing.
+- Adding layers always comes to an end, and so do opening a file, decoding a table and checking a permit. A check doesn't allocate.
+- No input makes the package panic, short of running out of memory.
+
+## What's only tested
+- **That the filters give every known permit the right answer,** and that a number in both lists is refused. The tests use generated registers, real hash collisions that force exact storage, and every permit of several registers of ten million. The tuned builder also has to write the same bytes as a plain one.
+- That files and tables are read back as they were written, and that damaged ones are refused.
+- The size of a file.
+- Whole histories of builds, changes and late downloads, against a model.
