@@ -52,3 +52,30 @@ test "a number in both groups is refused" {
   revoked = ["both"] + numbered("R", each(0, 100))
   expect build(valid, revoked) fails Conflict { number: "both" }
 }
+
+// A group that's split into two whole parts and a short one, with `number` at one of their ends.
+fn three_parts_with(prefix: Str, number: Str) -> List<Text> {
+  var numbers = numbered(prefix, 2 * part_size + 2)
+  numbers[each(0, part_size - 1, part_size, 2 * part_size, numbers.size - 1)] = number
+  numbers
+}
+
+test "a number in both groups is refused, whichever part it's in" {
+  large = three_parts_with("L", "both")
+  small = numbered("S", 100) + ["both"]
+  expect build(large, small) fails Conflict { number: "both" }
+  expect build(small, large) fails Conflict { number: "both" }
+}
+
+test "a number that no layer can part is stored exactly, whichever part it's in" {
+  (left, right) = twins[0]
+  exact = checked_stack(three_parts_with("V", left), numbered("R", 100) + [right]).exact
+  expect exact.size == 1 and exact.has(left) != exact.has(right)
+}
+
+test "a number in both groups is refused when later layers are split into parts too" {
+  set_time_limit(120s)
+  valid = numbered("V", 2 * part_size + 1_000) + ["both"]
+  revoked = numbered("R", 2 * part_size) + ["both"]
+  expect build(valid, revoked) fails Conflict { number: "both" }
+}

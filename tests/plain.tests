@@ -73,3 +73,25 @@ test "so do larger ones, with and without numbers that have to be stored exactly
   expect cascade.build(valid, revoked, Moment.epoch())
     == plain_build(valid, revoked, Moment.epoch())
 }
+
+// The real builder splits a group into parts of this many numbers.
+const part_size = 16_384
+
+test "so does a group that ends just before, at or just after the end of a part" {
+  set_time_limit(120s)
+
+  // A twin gets through every layer, so losing a number at either end would change the file.
+  size = each(part_size - 1, part_size, part_size + 1, 2 * part_size)
+  valid = [twins[0].0] + numbered("V", size - 2) + [twins[1].0]
+  revoked = numbered("R", 200) + [twins[0].1, twins[1].1]
+  expect cascade.build(valid, revoked, Moment.epoch())
+    == plain_build(valid, revoked, Moment.epoch())
+}
+
+test "so do two groups that are each split into parts" {
+  set_time_limit(120s)
+  valid = numbered("V", 2 * part_size) + twins.map(pair => pair.0)
+  revoked = numbered("R", 2 * part_size + 1_000) + twins.map(pair => pair.1)
+  expect cascade.build(valid, revoked, Moment.epoch())
+    == plain_build(valid, revoked, Moment.epoch())
+}
