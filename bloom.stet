@@ -44,7 +44,19 @@ fn best_probe_count(member_count: Size, other_count: Size) -> ProbeCount {
 }
 
 pub fn Filter.add(edit self, fingerprint: u64) {
+  // A filter never says no to what was added, now or earlier.
+  claim @may_have(fingerprint)
+  claim every other: u64 {
+    if (old self).may_have(other) { @may_have(other) }
+  }
+
+  claim @depth == old @depth
+
   for probe in 0..@probe_count {
+    invariant @passes(fingerprint, probe)
+    invariant @bits.size == old @bits.size
+    invariant every i in 0..@bits.size { @bits[i] & (old @bits)[i] == (old @bits)[i] }
+
     (offset, mask) = locate(probe_hash(fingerprint, @depth, probe), @bits.size)
     @bits[offset] |= mask
   }
@@ -52,6 +64,8 @@ pub fn Filter.add(edit self, fingerprint: u64) {
 
 // Returns true for every fingerprint that was added, and for some that weren't.
 pub fn Filter.may_have(self, fingerprint: u64) -> Bool {
+  claim result == @passes(fingerprint, @probe_count)
+
   for probe in 0..@probe_count {
     if not @is_set(fingerprint, probe) { return false }
   }
@@ -59,18 +73,30 @@ pub fn Filter.may_have(self, fingerprint: u64) -> Bool {
   true
 }
 
+// Whether a fingerprint's first `count` probes all find their bits set.
+pub spec fn Filter.passes(self, fingerprint: u64, count: Int) -> Bool {
+  every probe in 0..min(count, @probe_count) { @is_set(fingerprint, probe) }
+}
+
 // Returns the items that `may_have` says yes to, in order.
 //
 // Half of all probes find their bit set, so a branch on one can't be predicted. This takes a batch
 // through one probe at a time instead, and drops the items that miss without branching.
 pub fn Filter.matches<T: Copy>(self, items: [T], fingerprint_of: pure fn(T) -> u64) -> List<T> {
-  tested claim result == items.filter(item => @may_have(fingerprint_of(item)))
+  claim result == items.filter(item => @may_have(fingerprint_of(item)))
 
   var found = List<T>()
   var fingerprints = [u64(0); batch_size], positions = [u8(0); batch_size]
+  spec var done = 0
   for batch in items.chunks(batch_size) {
+    invariant 0 <= done <= items.size
+      and _rest.remaining().flat_map(chunk => chunk) == items[done..]
+    invariant found == items[..done].filter(item => @passes(fingerprint_of(item), @probe_count))
+
     for at, item in batch {
-      invariant every i in 0..at { positions[i] < batch.size }
+      invariant every i in 0..at {
+        positions[i] == i and fingerprints[i] == fingerprint_of(batch[i])
+      }
 
       fingerprints[at] = fingerprint_of(item)
       positions[at] = u8(at)
@@ -79,10 +105,16 @@ pub fn Filter.matches<T: Copy>(self, items: [T], fingerprint_of: pure fn(T) -> u
     var count = batch.size
     for probe in 0..@probe_count {
       invariant count <= batch.size and every i in 0..batch.size { positions[i] < batch.size }
+      invariant positions[..count].map(p => batch[p])
+        == batch.filter(item => @passes(fingerprint_of(item), probe))
 
       var kept = 0
+      spec before = positions[..count].map(p => batch[p])
       for at in 0..count {
         invariant 0 <= kept <= at and every i in 0..batch.size { positions[i] < batch.size }
+        invariant every i in at..count { batch[positions[i]] == before[i] }
+        invariant positions[..kept].map(p => batch[p])
+          == before[..at].filter(item => @is_set(fingerprint_of(item), probe))
 
         position = positions[at]
         positions[kept] = position
@@ -90,12 +122,36 @@ pub fn Filter.matches<T: Copy>(self, items: [T], fingerprint_of: pure fn(T) -> u
       }
 
       count = kept
+      proof one_more_probe(self, batch, fingerprint_of, probe)
     }
 
-    for position in positions[..count] { found.push(batch[position]) }
+    spec earlier = found
+    for at, position in positions[..count] {
+      invariant found == earlier + positions[..at].map(p => batch[p])
+
+      found.push(batch[position])
+    }
+
+    spec done += batch.size
   }
 
   found
+}
+
+// Taking the items that are left through the next probe leaves those that pass all probes so far.
+proof fn one_more_probe<T: Exact>(
+  filter: Filter,
+  items: [T],
+  fingerprint_of: fn(T) -> u64,
+  probe: Size,
+) {
+  require probe < filter.probe_count
+  claim identical(
+    items
+      .filter(item => filter.passes(fingerprint_of(item), probe))
+      .filter(item => filter.is_set(fingerprint_of(item), probe)),
+    items.filter(item => filter.passes(fingerprint_of(item), probe + 1)),
+  )
 }
 
 inline fn Filter.is_set(self, fingerprint: u64, probe: Size) -> Bool {

@@ -97,10 +97,18 @@ fn layer_over(members: [Str], depth: Size, other_count: Size) -> Filter {
 // Returns the numbers that a layer lets through, using all cores.
 fn mistakes_of(layer: Filter, others: [Str]) -> List<Str> {
   from others
+  claim result == others.filter(number => layer.may_have(fingerprint_of(number)))
 
   parts = parallel.filled_by(others.size.ceil_div(part_size), part => {
     layer.matches(others.chunk_up_to(part, part_size), fingerprint_of)
   })
+
+  // No number is lost or repeated where two parts meet.
+  prove every count in 0..=parts.size {
+    done = others[..min(count * part_size, others.size)]
+    parts[..count].flat_map(part => part)
+      == done.filter(number => layer.may_have(fingerprint_of(number)))
+  }
 
   parts.flatten()
 }
