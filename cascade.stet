@@ -40,6 +40,11 @@ Mismatch is Shown {
 // Returns the file for checkers to download. Between them, the two lists have to hold every permit
 // that was issued before `cutoff`. Their order doesn't matter.
 pub fn build(valid: [Str], revoked: [Str], cutoff: Moment) -> List<u8> fails Conflict {
+  // A register is refused only if it has a number in both lists, and that number is named.
+  claim fails == valid.any(number => revoked.has(number))
+  claim if fails conflict { valid.has(conflict.number) and revoked.has(conflict.number) }
+  claim terminates
+
   encoding.write_file(cutoff, stack.build(valid, revoked))
 }
 

@@ -31,13 +31,35 @@ pub data Stack {
 
 // Returns the status of a number that the stack was built from. Any other gets an arbitrary one.
 pub fn Stack.status(self, number: Str) -> Status {
+  spec stop = stop_depth(@layers, number)
+
+  claim result
+    == if stop == @layers.size and @exact.has(number) {
+      @group_at(stop)
+    } else {
+      opposite(@group_at(stop))
+    }
+
   fingerprint = fingerprint_of(number)
   for depth, layer in @layers {
+    invariant depth <= stop
+
     if not layer.may_have(fingerprint) { return opposite(@group_at(depth)) }
   }
 
   last_group = @group_at(@layers.size)
   if @exact.has(number) { last_group } else { opposite(last_group) }
+}
+
+// The depth of the first layer that says no to a number, or the number of layers if none does.
+spec fn stop_depth(layers: [Filter], number: Str) -> Int {
+  claim 0 <= result <= layers.size
+  claim every depth in 0..result { layers[depth].may_have(fingerprint_of(number)) }
+  claim result == layers.size or not layers[result].may_have(fingerprint_of(number))
+
+  last = layers.last() else return 0
+  stop = stop_depth(layers[..layers.size - 1], number)
+  if stop == layers.size - 1 and last.may_have(fingerprint_of(number)) { stop + 1 } else { stop }
 }
 
 // Returns the group whose numbers a layer holds.
@@ -55,9 +77,20 @@ table opposite(status: Status) -> Status {
 fn fingerprint_of(number: Str) -> u64 { xxh.xxh64(number) }
 
 pub fn build(valid: [Str], revoked: [Str]) -> Stack fails Conflict {
-  tested claim fails == Set.of(valid).has_any(Set.of(revoked))
-  tested claim if succeeds { valid.all(number => result.status(number) == :valid) }
-  tested claim if succeeds { revoked.all(number => result.status(number) == :revoked) }
+  claim fails == valid.any(number => revoked.has(number))
+  claim if fails conflict { valid.has(conflict.number) and revoked.has(conflict.number) }
+  claim if succeeds {
+    every number in valid { result.status(number) == :valid }
+  }
+
+  claim if succeeds {
+    every number in revoked { result.status(number) == :revoked }
+  }
+
+  claim if succeeds { are_numbered(result.layers) }
+  claim if succeeds {
+    (result.smaller_group == :revoked) == (revoked.size <= valid.size)
+  }
 
   if revoked.size <= valid.size {
     separate(revoked, valid, :revoked)
@@ -67,6 +100,19 @@ pub fn build(valid: [Str], revoked: [Str]) -> Stack fails Conflict {
 }
 
 fn separate(smaller: [Str], larger: [Str], smaller_group: Status) -> Stack fails Conflict {
+  claim if fails conflict { smaller.has(conflict.number) and larger.has(conflict.number) }
+  claim if succeeds {
+    every number in smaller { result.status(number) == smaller_group }
+  }
+
+  claim if succeeds {
+    every number in larger { result.status(number) == opposite(smaller_group) }
+  }
+
+  claim if succeeds {
+    are_numbered(result.layers) and result.smaller_group == smaller_group
+  }
+
   claim terminates
 
   // Each layer has to say yes to `members`, and should say no to `others`. After the first layer,
@@ -74,6 +120,18 @@ fn separate(smaller: [Str], larger: [Str], smaller_group: Status) -> Stack fails
   var layers = List<Filter>(), members = copy smaller, previous = List<Str>()
   loop {
     decreases members.size + if layers.is_empty() { larger.size } else { previous.size }
+
+    spec to_stop = if layers.is_empty() { larger } else { previous[..] }
+    spec is_smallers_turn = layers.size % 2 == 0
+
+    invariant are_numbered(layers)
+    invariant is_sorted_out(
+      smaller,
+      0,
+      layers,
+      if is_smallers_turn { members[..] } else { to_stop },
+    )
+    invariant is_sorted_out(larger, 1, layers, if is_smallers_turn { to_stop } else { members[..] })
 
     if members.is_empty() { return Stack { smaller_group, layers, exact: Set() } }
     others = if layers.is_empty() { larger } else { previous[..] }
@@ -88,7 +146,24 @@ fn separate(smaller: [Str], larger: [Str], smaller_group: Status) -> Stack fails
   }
 }
 
+// Whether `left` comes from a group, and a layer of the other group stops all the rest of it. The
+// group's own layers are every second one, from `first_depth` on.
+spec fn is_sorted_out(group: [Str], first_depth: Int, layers: [Filter], left: [Str]) -> Bool {
+  (every number in left { group.has(number) }) and every number in group {
+    stop = stop_depth(layers, number)
+    if stop == layers.size { left.has(number) } else { stop % 2 != first_depth }
+  }
+}
+
+// A file doesn't store a layer's depth, so that has to be its position.
+pub spec fn are_numbered(layers: [Filter]) -> Bool {
+  every depth, layer in layers { layer.depth == depth }
+}
+
 fn layer_over(members: [Str], depth: Size, other_count: Size) -> Filter {
+  claim every member in members { result.may_have(fingerprint_of(member)) }
+  claim result.depth == depth
+
   var layer = Filter.new(depth, members.size, other_count)
   for member in members { layer.add(fingerprint_of(member)) }
   layer
@@ -115,6 +190,15 @@ fn mistakes_of(layer: Filter, others: [Str]) -> List<Str> {
 
 // A number that's in both groups gets through every layer, so this is the only place to look.
 fn exact_set(members: [Str], others: [Str]) -> Set<Text> fails Conflict {
+  claim if fails conflict { members.has(conflict.number) and others.has(conflict.number) }
+  claim if succeeds {
+    every number in members { result.has(number) }
+  }
+
+  claim if succeeds {
+    every number in others { not result.has(number) }
+  }
+
   // Sorting keeps the order of the input from showing in the file.
   var exact = Set<Text>()
   for number in members.sorted() { exact.add(number) }
