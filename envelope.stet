@@ -33,13 +33,37 @@ Unreadable is Shown {
 
 pub data Contents { body: [u8], checksum: u64 }
 
+// Whether these bytes are this body, wrapped.
+pub spec fn wraps(bytes: [u8], kind: Kind, body: [u8]) -> Bool {
+  end = header_size + body.size
+  bytes.size == end + checksum_size
+    and bytes[..end] == kind.tag.bytes + [version] + body
+    and checksum_of(bytes) == crc.crc64_of(0, bytes[..end])
+}
+
+// The number in the last eight bytes.
+pub spec fn checksum_of(bytes: [u8]) -> Int {
+  little_endian(bytes[max(bytes.size - checksum_size, 0)..])
+}
+
 pub fn seal(kind: Kind, body: [u8]) -> List<u8> {
+  claim wraps(result, kind, body)
+
   var bytes = concat([kind.tag, [version], body])
   bytes.put_le64(crc.crc64(0, bytes))
   bytes
 }
 
 pub fn open(kind: Kind, bytes: [u8]) -> Contents fails Unreadable {
+  // It accepts what `seal` returns, and nothing else.
+  claim if succeeds {
+    wraps(bytes, kind, result.body) and result.checksum == checksum_of(bytes)
+  }
+
+  claim every body: List<u8> {
+    if wraps(bytes, kind, body) { succeeds and result.body == body }
+  }
+
   if bytes.size < header_size + checksum_size { fail :damaged }
   if not bytes.starts_with(kind.tag) { fail :wrong_kind }
 
@@ -51,4 +75,17 @@ pub fn open(kind: Kind, bytes: [u8]) -> Contents fails Unreadable {
   found = bytes[header_size - 1]
   if found != version { fail :unknown_version(found) }
   Contents { body: bytes[header_size..end], checksum }
+}
+
+// Damage to any one byte is noticed, wherever it is.
+pub proof fn one_wrong_byte_shows(bytes: [u8], damaged: [u8], at: Size, kind: Kind) {
+  require damaged.size == bytes.size and at < bytes.size
+  require every i in 0..bytes.size { (damaged[i] != bytes[i]) == (i == at) }
+  claim if open(kind, bytes) succeeds { open(kind, damaged) fails }
+
+  end = bytes.size - checksum_size
+  if at < end {
+    crc.crc64_shows_change(0, bytes[..end], at, damaged[at])
+    prove damaged[..end] == bytes[..end].with_item_at(at, damaged[at])
+  }
 }
