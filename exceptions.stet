@@ -8,7 +8,7 @@
 
 must not panic
 
-import cursor
+import cursor { Cursor }
 import leb128
 import ./encoding
 import ./envelope { Unreadable }
@@ -23,6 +23,8 @@ pub type Exceptions {
   latest: Map<Text, Status> = Map(),
 }
   claim every number: Text { @latest.get(number) == last_status(@changes, number) }
+  // No change repeats the status that its permit already had.
+  claim every at, change in @changes { last_status(@changes[..at], change.number) != change.status }
 
 // The status that the last change to a permit gave it, if it has any.
 pub spec fn last_status(changes: [Change], number: Str) -> Status? {
@@ -30,11 +32,18 @@ pub spec fn last_status(changes: [Change], number: Str) -> Status? {
   if last.number == number { last.status } else { last_status(changes[..changes.size - 1], number) }
 }
 
+// The changes in a table after one more is recorded.
+pub spec fn with_change(changes: [Change], change: Change) -> [Change] {
+  if last_status(changes, change.number) == change.status { changes } else { changes + [change] }
+}
+
 pub fn empty(file_id: u64) -> Exceptions { Exceptions { file_id } }
 
 // Starts an empty table for a file that `build` made.
 pub fn Exceptions.new(file: [u8]) -> Exceptions fails Unreadable {
-  claim if succeeds { result.changes.is_empty() }
+  claim if succeeds {
+    result.changes.is_empty() and result.file_id == envelope.checksum_of(file)
+  }
 
   empty(envelope.open(:file, file).checksum)
 }
@@ -47,6 +56,7 @@ pub fn Exceptions.record(edit self, number: Str, status: Status) {
   }
 
   claim @changes.starts_with(old @changes) and @file_id == old @file_id
+  claim @changes == with_change(old @changes, Change { number, status })
 
   if @latest.get(number) == status { return }
   @changes.push(Change { number, status })
@@ -62,10 +72,14 @@ pub fn Exceptions.status(self, number: Str) -> Status? {
 
 // Returns the table for checkers to download.
 pub fn Exceptions.encode(self) -> List<u8> {
+  claim envelope.wraps(result, :exceptions, table_bytes(@file_id, @changes))
+
   var body = List<u8>()
-  body.put_le64(@file_id)
+  encoding.write_word(edit body, @file_id)
   leb128.put(edit body, u64(@changes.size))
-  for change in @changes {
+  for at, change in @changes {
+    invariant body == header_bytes(@file_id, @changes.size) + @changes[..at].flat_map(change_bytes)
+
     encoding.write_status(edit body, change.status)
     cursor.put_length_prefixed(edit body, change.number)
   }
@@ -75,15 +89,73 @@ pub fn Exceptions.encode(self) -> List<u8> {
 
 // Reads what `encode` wrote, to give to a checker or to record more changes in.
 pub fn Exceptions.decode(bytes: [u8]) -> Exceptions fails Unreadable {
+  claim every sent: Exceptions {
+    if envelope.wraps(bytes, :exceptions, table_bytes(sent.file_id, sent.changes)) {
+      succeeds and result.file_id == sent.file_id and result.changes == sent.changes
+    }
+  }
+
   claim terminates
 
-  encoding.read_whole(envelope.open(:exceptions, bytes).body, (edit input) => {
-    var exceptions = empty(input.le64())
-    for _ in 0..input.varint_size() {
-      status = encoding.read_status(edit input)
-      exceptions.record(encoding.read_number(edit input), status)
+  encoding.read_whole(envelope.open(:exceptions, bytes).body, read_table)
+}
+
+pub spec fn table_bytes(file_id: u64, changes: [Change]) -> List<u8> {
+  header_bytes(file_id, changes.size) + changes.flat_map(change_bytes)
+}
+
+spec fn header_bytes(file_id: u64, count: Int) -> List<u8> {
+  require count >= 0
+
+  encoding.word_bytes(file_id) + leb128.encoding(count)
+}
+
+fn read_table(edit input: Cursor) -> Exceptions {
+  claim every sent: Exceptions {
+    if old input.rest == table_bytes(sent.file_id, sent.changes) {
+      succeeds
+        and result.file_id == sent.file_id
+        and result.changes == sent.changes
+        and input.rest.is_empty()
+    }
+  }
+
+  var exceptions = empty(encoding.read_word(edit input))
+  count = input.varint_size()
+  for at in 0..count {
+    invariant every sent: Exceptions {
+      if old input.rest == table_bytes(sent.file_id, sent.changes) {
+        count == sent.changes.size
+          and exceptions.file_id == sent.file_id
+          and exceptions.changes == sent.changes[..at]
+          and input.rest == sent.changes[at..].flat_map(change_bytes)
+      }
     }
 
-    exceptions
-  })
+    change = read_change(edit input)
+    exceptions.record(change.number, change.status)
+  }
+
+  exceptions
+}
+
+spec fn change_bytes(change: Change) -> List<u8> {
+  encoding.status_bytes(change.status) + encoding.number_bytes(change.number)
+}
+
+fn read_change(edit input: Cursor) -> Change {
+  claim every change: Change {
+    if (old input.rest).starts_with(change_bytes(change)) {
+      succeeds and result == change and old input.rest == change_bytes(change) + input.rest
+    }
+  }
+
+  status = encoding.read_status(edit input)
+  Change { number: encoding.read_number(edit input), status }
+}
+
+// A table is read back as it was written.
+pub proof fn tables_read_back(sent: Exceptions) {
+  claim Exceptions.decode(sent.encode()).file_id == sent.file_id
+  claim Exceptions.decode(sent.encode()).changes == sent.changes
 }
