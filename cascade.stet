@@ -54,6 +54,7 @@ pub type Checker { file: File, pub readonly exceptions: Exceptions }
 // Reads a file that `build` made. The checker starts with no exceptions.
 pub fn Checker.open(bytes: [u8]) -> Checker fails Unreadable {
   claim if succeeds { result.exceptions.changes.is_empty() }
+  claim if succeeds { result.exceptions.file_id == envelope.checksum_of(bytes) }
   claim terminates
 
   file = encoding.read_file(bytes)

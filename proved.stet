@@ -1,7 +1,9 @@
 // The rules that span several calls, from the register's lists to an inspector's answer. This file
 // is only here for its proofs, and makes the same calls that a user would.
 
-import ./cascade { Checker, build }
+import ./cascade { Answer, Change, Checker, Exceptions, Mismatch, build }
+import ./envelope { checksum_of }
+import ./exceptions { last_status, with_change }
 
 // A file can always be opened, and gives every permit that it was built from the right answer.
 pub proof fn known_permits_get_the_right_answer(
@@ -30,5 +32,100 @@ pub proof fn newer_permits_are_not_covered(
     checker = Checker.open(file)
     checker.cutoff() == cutoff
       and (checker.check(number, issued) == :not_covered) == (issued >= cutoff)
+  }
+}
+
+// The register makes the changes in `history`, and publishes a table after each. A checker then
+// downloads some of those, in any order, each named by how many changes had been made by then.
+//
+// It answers as of the newest table that has arrived, so a late one never undoes a revocation. Only
+// a number in both lists can make any of this fail.
+pub fn answer_after_downloads(
+  valid: [Str],
+  revoked: [Str],
+  cutoff: Moment,
+  history: [Change],
+  downloads: [Size],
+  number: Str,
+  issued: Moment,
+) -> Answer {
+  require every count in downloads { count <= history.size }
+  spec changed_to = last_status(history[..newest(downloads)], number)
+
+  claim fails == valid.any(each => revoked.has(each))
+  claim if succeeds and changed_to == :valid { result == :valid }
+  claim if succeeds and changed_to == :revoked { result == :revoked }
+  claim if succeeds and changed_to is none {
+    if issued >= cutoff {
+      result == :not_covered
+    } else {
+      (if valid.has(number) { result == :valid })
+        and (if revoked.has(number) { result == :revoked })
+    }
+  }
+
+  file = build(valid, revoked, cutoff)
+  var checker = Checker.open(file)
+  for at, count in downloads {
+    invariant checker.exceptions.file_id == checksum_of(file)
+    invariant checker.exceptions.changes == recorded(history[..newest(downloads[..at])])
+
+    proof later_tables_continue(history, count, newest(downloads[..at]))
+    proof later_tables_continue(history, newest(downloads[..at]), count)
+    arrived = Exceptions.decode(published(file, history[..count]))
+    checker.update(arrived) catch :out_of_date {}
+  }
+
+  checker.check(number, issued)
+}
+
+// A table that was started for one file is refused by a checker of another, if their checksums
+// differ.
+pub fn download_for_other_file(file: [u8], other_file: [u8], history: [Change]) {
+  claim if Checker.open(file) succeeds and Checker.open(other_file) succeeds {
+    if checksum_of(file) == checksum_of(other_file) { succeeds } else { fails Mismatch.other_file }
+  }
+
+  var checker = Checker.open(file)
+  checker.update(Exceptions.decode(published(other_file, history)))
+}
+
+// The table that the register publishes once it has made these changes.
+fn published(file: [u8], history: [Change]) -> List<u8> {
+  claim if Checker.open(file) succeeds { succeeds }
+  claim if succeeds {
+    Exceptions.decode(result).file_id == checksum_of(file)
+      and Exceptions.decode(result).changes == recorded(history)
+  }
+
+  var changes = Exceptions.new(file)
+  for at, change in history {
+    invariant changes.file_id == checksum_of(file) and changes.changes == recorded(history[..at])
+
+    changes.record(change.number, change.status)
+  }
+
+  changes.encode()
+}
+
+spec fn newest(downloads: [Size]) -> Int {
+  claim every count in downloads { count <= result }
+  claim result == 0 or any count in downloads { count == result }
+
+  last = downloads.last() else return 0
+  max(newest(downloads[..downloads.size - 1]), last)
+}
+
+// What a table keeps of a history.
+spec fn recorded(history: [Change]) -> [Change] {
+  claim every number: Text { last_status(result, number) == last_status(history, number) }
+
+  last = history.last() else return []
+  with_change(recorded(history[..history.size - 1]), last)
+}
+
+proof fn later_tables_continue(history: [Change], earlier: Int, later: Int) {
+  claim if 0 <= earlier <= later <= history.size {
+    recorded(history[..earlier]).is_prefix_of(recorded(history[..later]))
   }
 }

@@ -1,0 +1,29 @@
+// The claims in proved.stet are about calls that return. These show that such calls do.
+
+const cutoff = Moment.from_seconds(1_798_761_600)
+
+const history = [
+  Change { number: "A-1", status: :valid },
+  Change { number: "A-1", status: :revoked },
+]
+
+fn answer_after(downloads: [Size]) -> Answer {
+  answer_after_downloads(["A-1"], ["A-2"], cutoff, history, downloads, "A-1", cutoff)
+}
+
+test answer_after {
+  []           => :not_covered
+  [1]          => :valid
+  [1, 2]       => :revoked
+  [2, 1, 0, 2] => :revoked
+}
+
+test "only a table for the same file is taken" {
+  file = build(["A-1"], ["A-2"], cutoff)
+  expect download_for_other_file(file, file, history) succeeds
+  expect download_for_other_file(
+    file,
+    build(["A-2"], ["A-1"], cutoff),
+    history,
+  ) fails Mismatch.other_file
+}
