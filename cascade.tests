@@ -42,6 +42,19 @@ test "a damaged file is refused" {
   expect Checker.open(file) fails :damaged
 }
 
+test "a file or a table that's cut short, or whose end was never written, is refused" {
+  var changes = Exceptions.new(small_file())
+  changes.record("A-1", :revoked)
+  (file, download) = (small_file(), changes.encode())
+
+  for size in 0..file.size { expect Checker.open(file[..size]) fails :damaged }
+  for size in 0..download.size { expect Exceptions.decode(download[..size]) fails :damaged }
+
+  // A download may be given its full size before its bytes arrive.
+  expect Checker.open(file[..20] + List.filled(file.size - 20, u8(0))) fails :damaged
+  expect Exceptions.decode(download[..13] + List.filled(download.size - 13, u8(0))) fails :damaged
+}
+
 test "exceptions revoke, reinstate and cover permits" {
   var checker = Checker.open(small_file()), changes = Exceptions.new(small_file())
   changes.record("A-1", :revoked)

@@ -77,10 +77,15 @@ pub fn open(kind: Kind, bytes: [u8]) -> Contents fails Unreadable {
   Contents { body: bytes[header_size..end], checksum }
 }
 
+pub spec fn differs_only_at(bytes: [u8], damaged: [u8], at: Int) -> Bool {
+  damaged.size == bytes.size
+    and 0 <= at < bytes.size
+    and every i in 0..bytes.size { (damaged[i] != bytes[i]) == (i == at) }
+}
+
 // Damage to any one byte is noticed, wherever it is.
 pub proof fn one_wrong_byte_shows(bytes: [u8], damaged: [u8], at: Size, kind: Kind) {
-  require damaged.size == bytes.size and at < bytes.size
-  require every i in 0..bytes.size { (damaged[i] != bytes[i]) == (i == at) }
+  require differs_only_at(bytes, damaged, at)
   claim if open(kind, bytes) succeeds { open(kind, damaged) fails }
 
   end = bytes.size - checksum_size

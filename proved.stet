@@ -2,7 +2,7 @@
 // is only here for its proofs, and makes the same calls that a user would.
 
 import ./cascade { Answer, Change, Checker, Exceptions, Mismatch, build }
-import ./envelope { checksum_of }
+import ./envelope { checksum_of, differs_only_at }
 import ./exceptions { last_status, with_change }
 
 // A file can always be opened, and gives every permit that it was built from the right answer.
@@ -33,6 +33,16 @@ pub proof fn newer_permits_are_not_covered(
     checker.cutoff() == cutoff
       and (checker.check(number, issued) == :not_covered) == (issued >= cutoff)
   }
+}
+
+// A file or a table is refused if any one of its bytes has changed.
+pub proof fn damage_is_refused(bytes: [u8], damaged: [u8], at: Size) {
+  require differs_only_at(bytes, damaged, at)
+  claim if Checker.open(bytes) succeeds { Checker.open(damaged) fails }
+  claim if Exceptions.decode(bytes) succeeds { Exceptions.decode(damaged) fails }
+
+  envelope.one_wrong_byte_shows(bytes, damaged, at, :file)
+  envelope.one_wrong_byte_shows(bytes, damaged, at, :exceptions)
 }
 
 // The register makes the changes in `history`, and publishes a table after each. A checker then
