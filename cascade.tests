@@ -104,17 +104,26 @@ test "a table for last month's file is refused, even if the register is the same
   expect checker.check("A-4", earlier) == :revoked
 }
 
-// Files outlive the program that made them, so this one must never be regenerated.
-test "a file in the first format still gives the right answers" {
-  file = try codec.from_hex(
-    "52564b4601002034d2f6630600010403119e812ae5774fcab5063e7f8b3f698685a60108a148e8c43180048402"
-      + "0851090487000020100208000000000010002001104230303334333736556951557539613571feeaba25fc9f7d"
-  )
+// Downloads outlive the program that made them, so these two must never be regenerated.
+const first_format_file =
+  "52564b4601002034d2f6630600010403119e812ae5774fcab5063e7f8b3f698685a60108a148e8c43180048402"
+    + "0851090487000020100208000000000010002001104230303334333736556951557539613571feeaba25fc9f7d"
 
-  checker = Checker.open(file)
+const first_format_table = "52564b580171feeaba25fc9f7d03010256300002523000034e4557a888d3da3a8be290"
+
+test "a file in the first format still gives the right answers" {
+  checker = Checker.open(try codec.from_hex(first_format_file))
   expect checker.cutoff() == cutoff
   expect numbered("V", 150).all(number => checker.check(number, earlier) == :valid)
   expect numbered("R", 30).all(number => checker.check(number, earlier) == :revoked)
   expect checker.check(twins[0].0, earlier) == :valid
   expect checker.check(twins[0].1, earlier) == :revoked
+}
+
+test "a table in the first format still applies to its file" {
+  var checker = Checker.open(try codec.from_hex(first_format_file))
+  checker.update(Exceptions.decode(try codec.from_hex(first_format_table)))
+  expect checker.check("V0", earlier) == :revoked
+  expect checker.check("R0", earlier) == :valid
+  expect checker.check("NEW", cutoff) == :valid
 }
