@@ -70,6 +70,27 @@ fn try_recall(register: Register) {
   }
 }
 
+// Two numbers with one hash have to be stored exactly, and one in both lists has to be refused.
+fn try_hard_numbers(take register: Register) {
+  (twin, other_twin) = ("PERMIT-A00000001", "B0034376UiQUu9a5")
+  register.valid.push(twin)
+  register.revoked.push(other_twin)
+  checker = Checker.open(cascade.build(register.valid, register.revoked, cutoff))
+  if register.valid.any(number => checker.check(number, issued) != :valid)
+      or register.revoked.any(number => checker.check(number, issued) != :revoked) {
+    panic("a permit got the wrong answer beside two numbers with one hash")
+  }
+
+  in_both = register.valid[register.valid.size / 2]
+  register.revoked.push(in_both)
+  _ = cascade.build(register.valid, register.revoked, cutoff) catch conflict {
+    if conflict.number != in_both { panic("{conflict.number} was named in place of {in_both}") }
+    return
+  }
+
+  panic("{in_both} was in both lists, and wasn't refused")
+}
+
 fn main() {
   count = match Env.args() {
     [] => 10_000_000
@@ -83,4 +104,5 @@ fn main() {
   }
 
   try_recall(register_of(numbers, 10))
+  try_hard_numbers(register_of(numbers, 500))
 }
