@@ -54,7 +54,6 @@ pub fn Filter.add(edit self, fingerprint: u64) {
 
   for probe in 0..@probe_count {
     invariant @passes(fingerprint, probe)
-    invariant @bits.size == old @bits.size
     invariant every i in 0..@bits.size { @bits[i] & (old @bits)[i] == (old @bits)[i] }
 
     (offset, mask) = locate(probe_hash(fingerprint, @depth, probe), @bits.size)

@@ -145,12 +145,7 @@ fn write_exact(edit body: List<u8>, exact: Set<Text>) {
   claim body == old body + exact_bytes(exact)
 
   leb128.put(edit body, u64(exact.size))
-  for at, number in exact {
-    invariant body
-      == old body + leb128.encoding(exact.size) + exact.keys()[..at].flat_map(number_bytes)
-
-    cursor.put_length_prefixed(edit body, number)
-  }
+  for number in exact { cursor.put_length_prefixed(edit body, number) }
 }
 
 fn read_exact(edit input: Cursor) -> Set<Text> {

@@ -89,8 +89,5 @@ pub proof fn one_wrong_byte_shows(bytes: [u8], damaged: [u8], at: Size, kind: Ki
   claim if open(kind, bytes) succeeds { open(kind, damaged) fails }
 
   end = bytes.size - checksum_size
-  if at < end {
-    crc.crc64_shows_change(0, bytes[..end], at, damaged[at])
-    prove damaged[..end] == bytes[..end].with_item_at(at, damaged[at])
-  }
+  if at < end { crc.crc64_shows_change(0, bytes[..end], at, damaged[at]) }
 }

@@ -41,7 +41,10 @@ pub proof fn damage_is_refused(bytes: [u8], damaged: [u8], at: Size) {
   claim if Checker.open(bytes) succeeds { Checker.open(damaged) fails }
   claim if Exceptions.decode(bytes) succeeds { Exceptions.decode(damaged) fails }
 
+  // A file is read through its envelope.
   envelope.one_wrong_byte_shows(bytes, damaged, at, :file)
+
+  // So is a table.
   envelope.one_wrong_byte_shows(bytes, damaged, at, :exceptions)
 }
 
@@ -77,7 +80,6 @@ pub fn answer_after_downloads(
   file = build(valid, revoked, cutoff)
   var checker = Checker.open(file)
   for at, count in downloads {
-    invariant checker.exceptions.file_id == checksum_of(file)
     invariant checker.exceptions.changes == recorded(history[..newest(downloads[..at])])
 
     proof later_tables_continue(history, count, newest(downloads[..at]))

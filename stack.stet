@@ -42,8 +42,6 @@ pub fn Stack.status(self, number: Str) -> Status {
 
   fingerprint = fingerprint_of(number)
   for depth, layer in @layers {
-    invariant depth <= stop
-
     if not layer.may_have(fingerprint) { return opposite(@group_at(depth)) }
   }
 
@@ -124,7 +122,6 @@ fn separate(smaller: [Str], larger: [Str], smaller_group: Status) -> Stack fails
     spec to_stop = if layers.is_empty() { larger } else { previous[..] }
     spec is_smallers_turn = layers.size % 2 == 0
 
-    invariant are_numbered(layers)
     invariant is_sorted_out(
       smaller,
       0,
