@@ -60,14 +60,27 @@ test/large.stet measured these on four cores, with numbers of 17 characters.
 An exception takes its number's length and about two bytes more. The formats are described at the top of envelope.stet, encoding.stet, exceptions.stet and bloom.stet.
 
 ## What's proved
-- The last change recorded for a permit decides its answer, whatever the filters say and whenever it was issued. Recording one changes no other permit's exception.
-- A permit is reported as not covered exactly when it has no exception and was issued at the cutoff or later. The rest get the filters' answer.
+The rules that span several calls are in proved.stet, which makes the same calls that you would.
+- **Every permit in either list gets the right answer,** from `build`, through the file's bytes and `Checker.open`, to a `check` with a time before the cutoff. That includes repeated numbers and those with equal hashes. A file that `build` returns can always be opened.
+- `build` fails exactly when a number is in both lists, and names such a number.
+- A checker has the cutoff that `build` was given. A permit is reported as not covered exactly when it has no exception and was issued at that cutoff or later.
+- **The last change recorded for a permit decides its answer,** whatever the filters say and whenever it was issued, from `record`, through `encode`, `decode` and `update`, to `check`. Permits with no change keep the file's answer. A table is decoded with the same changes that it was encoded with.
+- In whatever order a file's tables arrive, a checker answers as of the newest that it has received, so a late one never undoes a revocation.
 - A checker accepts a table exactly when it has the file's checksum and begins with all the changes that the checker already has. A refused table changes nothing.
-- Adding layers always comes to an end, and so do opening a file, decoding a table and checking a permit. A check doesn't allocate.
+- A file or a table is refused if any one of its bytes has changed.
+- Building a file always comes to an end, and so do opening one, decoding a table and checking a permit. A check doesn't allocate.
 - No input makes the package panic, short of running out of memory.
 
+### Where the proofs stop
+- They take your lists and times as given, and say nothing about the answer for an unlisted number with an early time and no exception.
+- They're about one `Checker`, from when it's opened. Saving its table across a restart is up to you.
+- A file is known by its 64-bit checksum. If two files had the same one, each would accept the other's tables.
+- The register and the checker are taken to run the same version of this package.
+- They assume the claims of Stet's std, cursor and xxh, which are proved separately, and that work on several cores gives a plain loop's result.
+
 ## What's only tested
-- **That the filters give every known permit the right answer,** and that a number in both lists is refused. The tests use generated registers, real hash collisions that force exact storage, and every permit of several registers of ten million. The tuned builder also has to write the same bytes as a plain one.
-- That files and tables are read back as they were written, and that damaged ones are refused.
-- The size of a file.
-- Whole histories of builds, changes and late downloads, against a model.
+- **The size of a file,** on several registers of ten million. A builder that stored every number exactly would pass the proofs.
+- That layers stop, and numbers are stored exactly, just when NOTES.md says, and that the order of the lists doesn't show. The tuned builder has to write the same bytes as a plain one. The tests use real hash collisions, and groups that are large enough to be split among cores.
+- That the bytes are in the formats described, and that a file and a table in the first format can still be read.
+- Which failure a bad download gets, and that one is refused if it's cut short or damaged in several bytes. A checksum can miss such damage, about once in 2^64 times.
+- Histories in which the file is rebuilt, against a model.
