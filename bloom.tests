@@ -36,3 +36,17 @@ test "a batch gets the answers that its items would get one at a time" {
   filter = filter_of(3, numbers(0, each(0, 40, 2_000)), others.size)
   expect filter.matches(others, n => n) == others.filter(n => filter.may_have(n))
 }
+
+fn landing_place(depth: Size, probe: Size, size: Size) -> (Size, u8) {
+  locate(probe_hash(0xfedc_ba98_7654_3210, depth, probe), size)
+}
+
+// A checker may be older than the builder, so these must never change within a format. They were
+// worked out apart from this code, and reach further than a file that's small enough to keep.
+test landing_place {
+  0, 0, 8                      => (3, 0x40)
+  2, 17, 1_000                 => (262, 0x01)
+  35, 2, 1_700_000             => (1_307_646, 0x02)
+  70, 41, 300_000_000          => (130_339_333, 0x80)
+  1_000, 63, 1_000_000_000_000 => (200_689_970_153, 0x02)
+}
