@@ -36,6 +36,12 @@ test "the order of the lists doesn't show in the file" {
   expect build(valid, revoked, cutoff) == build(valid.reversed(), revoked.reversed(), cutoff)
 }
 
+test "a revoked list that its repeats make the longer one still gives a small file" {
+  valid = numbered("V", 1_000)
+  revoked = [each("R0", "R1", "R2")]
+  expect build(valid, revoked.repeat(1_100), cutoff).size == build(valid, revoked, cutoff).size
+}
+
 test "a damaged file is refused" {
   var file = small_file()
   file[20] ^= 1
