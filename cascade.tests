@@ -42,6 +42,40 @@ test "a revoked list that its repeats make the longer one still gives a small fi
   expect build(valid, revoked.repeat(1_100), cutoff).size == build(valid, revoked, cutoff).size
 }
 
+type Count = Int where 1 <= it <= 300
+type Doublings = Int where 0 <= it <= 6
+
+// Makes a list 2^doublings times as long, by repeating its first few numbers.
+fn with_repeats(numbers: [Text], repeated: Count, doublings: Doublings) -> List<Text> {
+  List.filled_by(numbers.size << doublings, at => {
+    numbers[if at < numbers.size { at } else { at % min(repeated, numbers.size) }]
+  })
+}
+
+test "repeats in the smaller group don't change the file" (
+  count: Count,
+  extra: Count,
+  repeated: Count,
+  doublings: Doublings,
+) {
+  (few, many) = (numbered("S", count), numbered("L", count + extra))
+  longer = with_repeats(few, repeated, doublings)
+  expect build(many, longer, cutoff) == build(many, few, cutoff)
+  expect build(longer, many, cutoff) == build(few, many, cutoff)
+}
+
+test "repeats in the larger group cost little" (repeated: Count, doublings: Doublings) {
+  // A twin gets through every layer, so it's the costliest number to repeat.
+  few = [twins[0].0] + numbered("S", 400)
+  many = [twins[0].1] + numbered("L", 500)
+  longer = with_repeats(many, repeated, doublings)
+
+  // Each doubling may add a bit and a half for each number of the smaller group.
+  allowance = doublings * few.size * 3 / 16
+  expect build(longer, few, cutoff).size <= build(many, few, cutoff).size + allowance
+  expect build(few, longer, cutoff).size <= build(few, many, cutoff).size + allowance
+}
+
 test "a damaged file is refused" {
   var file = small_file()
   file[20] ^= 1

@@ -74,6 +74,15 @@ table opposite(status: Status) -> Status {
 // numbers that have the same one, so those end up in the exact set.
 fn fingerprint_of(number: Str) -> u64 { xxh.xxh64(number) }
 
+// How many different numbers a list has.
+spec fn group_size(numbers: [Str]) -> Int {
+  claim 0 <= result <= numbers.size
+
+  last = numbers.last() else return 0
+  earlier = numbers[..numbers.size - 1]
+  group_size(earlier) + if earlier.has(last) { 0 } else { 1 }
+}
+
 pub fn build(valid: [Str], revoked: [Str]) -> Stack fails Conflict {
   claim fails == valid.any(number => revoked.has(number))
   claim if fails conflict { valid.has(conflict.number) and revoked.has(conflict.number) }
@@ -87,7 +96,7 @@ pub fn build(valid: [Str], revoked: [Str]) -> Stack fails Conflict {
 
   claim if succeeds { are_numbered(result.layers) }
   claim if succeeds {
-    (result.smaller_group == :revoked) == (revoked.size <= valid.size)
+    (result.smaller_group == :revoked) == (group_size(revoked) <= group_size(valid))
   }
 
   if revoked.size <= valid.size {

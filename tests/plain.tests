@@ -16,12 +16,14 @@ fn bits_of(number: Str, depth: Int, probe_count: Int, byte_count: Int) -> List<I
 }
 
 fn plain_build(valid: [Text], revoked: [Text], cutoff: Moment) -> List<u8> {
-  is_revoked_first = revoked.size <= valid.size
+  is_revoked_first = Set.of(revoked).size <= Set.of(valid).size
   var members = copy revoked, others = copy valid
   if not is_revoked_first { swap(edit members, edit others) }
 
   var layers = List<u8>(), depth = 0
   while members.size > 0 {
+    members = Set.of(members).keys()
+
     var probe_count = 1
     while others.size / (1 << probe_count) > members.size { probe_count += 1 }
     byte_count = max((members.size * probe_count * 23).ceil_div(128), 8)
@@ -49,7 +51,7 @@ fn plain_build(valid: [Text], revoked: [Text], cutoff: Moment) -> List<u8> {
   leb128.put(edit file, u64(depth))
   file.extend(layers)
 
-  exact = Set.of(members).keys().sorted()
+  exact = members.sorted()
   leb128.put(edit file, u64(exact.size))
   for number in exact {
     leb128.put(edit file, u64(number.size))
@@ -64,6 +66,19 @@ test "any register gives the plain file" (register: Map<Text, Bool>, cutoff: Mom
   valid = register.filter((_, is_valid) => is_valid).keys()
   revoked = register.filter((_, is_valid) => not is_valid).keys()
   expect cascade.build(valid, revoked, cutoff) == plain_build(valid, revoked, cutoff)
+}
+
+type Copies = Int where 1 <= it <= 50
+
+test "so does one with repeats" (register: Map<Text, (Bool, Copies)>) {
+  var valid = List<Text>(), revoked = List<Text>()
+  for number, (is_valid, copies) in register {
+    edit group = if is_valid { valid } else { revoked }
+    group.grow_by(copies, number)
+  }
+
+  expect cascade.build(valid, revoked, Moment.epoch())
+    == plain_build(valid, revoked, Moment.epoch())
 }
 
 test "so do larger ones, with and without numbers that have to be stored exactly" {
