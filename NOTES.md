@@ -18,7 +18,8 @@
 - If the two groups are the same size, the first layer holds the revoked one.
 - Layers stop at the first one that would let through all the numbers that it's meant to stop. The numbers that it would have held are stored exactly, and can be read from the file, as can those in an exception table.
 - The order of the lists doesn't change the file.
-- A number may be repeated within its list, though that can make the file larger. The empty text is a number like any other.
+- A number may be repeated within its list, and counts once toward its group's size. Repeats in the smaller group don't change the file. Each time that they double the larger group's list, they add up to about 1.5 bits for each number of the smaller.
+- The empty text is a number like any other.
 - A listed permit that's checked with a time at or after the cutoff is reported as not covered.
 - Recording the status that a table already gives a permit adds nothing to it.
 - A file or a table in a format other than version 1 is refused, and the failure gives its version.

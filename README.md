@@ -52,10 +52,10 @@ test/large.stet measured these on four cores, with numbers of 17 characters.
 
 | Permits | Revoked | File | Build | A check |
 |-:|-:|-:|-:|-:|
-| 10 million | 10,000 | 23 KB | 0.05 s | 45 ns |
-| 10 million | 100,000 | 172 KB | 0.07 s | 45 ns |
-| 10 million | 5 million | 2.7 MB | 0.5 s | 70 ns |
-| 100 million | 1 million | 1.7 MB | 1.1 s | 65 ns |
+| 10 million | 10,000 | 23 KB | 0.06 s | 45 ns |
+| 10 million | 100,000 | 172 KB | 0.09 s | 45 ns |
+| 10 million | 5 million | 2.7 MB | 1.6 s | 70 ns |
+| 100 million | 1 million | 1.7 MB | 1.2 s | 65 ns |
 
 An exception takes its number's length and about two bytes more. The formats are described at the top of envelope.stet, encoding.stet, exceptions.stet and bloom.stet.
 
@@ -63,6 +63,7 @@ An exception takes its number's length and about two bytes more. The formats are
 The rules that span several calls are in proved.stet, which makes the same calls that you would.
 - **Every permit in either list gets the right answer,** from `build`, through the file's bytes and `Checker.open`, to a `check` with a time before the cutoff. That includes repeated numbers and those with equal hashes. A file that `build` returns can always be opened.
 - `build` fails exactly when a number is in both lists, and names such a number.
+- The filters start from the group that has fewer different numbers, however long its list is.
 - A checker has the cutoff that `build` was given. A permit is reported as not covered exactly when it has no exception and was issued at that cutoff or later.
 - **The last change recorded for a permit decides its answer,** whatever the filters say and whenever it was issued, from `record`, through `encode`, `decode` and `update`, to `check`. Permits with no change keep the file's answer. A table is decoded with the same changes that it was encoded with.
 - In whatever order a file's tables arrive, a checker answers as of the newest that it has received, so a late one never undoes a revocation.
@@ -79,7 +80,7 @@ The rules that span several calls are in proved.stet, which makes the same calls
 - They assume the claims of Stet's std, cursor and xxh, which are proved separately, and that work on several cores gives a plain loop's result.
 
 ## What's only tested
-- **The size of a file,** on several registers of ten million. A builder that stored every number exactly would pass the proofs.
+- **The size of a file,** on several registers of ten million, and how little repeated numbers add to it. A builder that stored every number exactly would pass the proofs.
 - That layers stop, and numbers are stored exactly, just when NOTES.md says, and that the order of the lists doesn't show. The tuned builder has to write the same bytes as a plain one. The tests use real hash collisions, and groups that are large enough to be split among cores.
 - That the bytes are in the formats described, and that a file and a table in the first format can still be read.
 - Which failure a bad download gets, and that one is refused if it's cut short or damaged in several bytes. A checksum can miss such damage, about once in 2^64 times.

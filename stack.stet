@@ -99,11 +99,43 @@ pub fn build(valid: [Str], revoked: [Str]) -> Stack fails Conflict {
     (result.smaller_group == :revoked) == (group_size(revoked) <= group_size(valid))
   }
 
-  if revoked.size <= valid.size {
-    separate(revoked, valid, :revoked)
+  // The smaller group is always under this limit, so there's no need to count all of the larger.
+  limit = min(valid.size, revoked.size) + 1
+  distinct_valid = first_distinct(valid, limit)
+  distinct_revoked = first_distinct(revoked, limit)
+  if distinct_revoked.size <= distinct_valid.size {
+    separate(distinct_revoked, valid, :revoked)
   } else {
-    separate(valid, revoked, :valid)
+    separate(distinct_valid, revoked, :valid)
   }
+}
+
+// Returns the numbers without their repeats, and stops once it has `limit` of them.
+fn first_distinct(numbers: [Str], limit: Size) -> List<Str> {
+  from numbers
+  claim result.size == min(group_size(numbers), limit)
+  claim every number in result { numbers.has(number) }
+  claim if result.size < limit {
+    every number in numbers { result.has(number) }
+  }
+
+  var seen = Set<Str>()
+  seen.reserve(min(numbers.size, limit))
+  for at, number in numbers {
+    invariant seen.size <= limit and seen.size == group_size(numbers[..at])
+    invariant every other: Text { seen.has(other) == numbers[..at].has(other) }
+
+    proof groups_only_grow(numbers, at)
+    if seen.size == limit { break }
+    seen.add(number)
+  }
+
+  seen.into_list()
+}
+
+proof fn groups_only_grow(numbers: [Str], count: Int) {
+  require 0 <= count <= numbers.size
+  claim group_size(numbers[..count]) <= group_size(numbers)
 }
 
 fn separate(smaller: [Str], larger: [Str], smaller_group: Status) -> Stack fails Conflict {
@@ -142,11 +174,13 @@ fn separate(smaller: [Str], larger: [Str], smaller_group: Status) -> Stack fails
     if members.is_empty() { return Stack { smaller_group, layers, exact: Set() } }
     others = if layers.is_empty() { larger } else { previous[..] }
     layer = layer_over(members, layers.size, others.size)
-    mistakes = mistakes_of(layer, others)
+    var mistakes = mistakes_of(layer, others)
     if mistakes.size >= others.size {
       return Stack { smaller_group, layers, exact: exact_set(members, others) }
     }
 
+    // Only the larger group's list can have repeats, and they mustn't swell the later layers.
+    if layers.is_empty() { mistakes = Set.of(mistakes).into_list() }
     layers.push(layer)
     previous = replace(edit members, mistakes)
   }

@@ -70,6 +70,13 @@ fn try_recall(register: Register) {
   }
 }
 
+// The revoked list is given so many times over that it's longer than the valid one.
+fn try_repeats(register: Register) {
+  repeated = register.revoked.repeat(100)
+  file = cascade.build(register.valid, register.revoked, cutoff)
+  if cascade.build(register.valid, repeated, cutoff) != file { panic("repeats changed the file") }
+}
+
 // Two numbers with one hash have to be stored exactly, and one in both lists has to be refused.
 fn try_hard_numbers(take register: Register) {
   (twin, other_twin) = ("PERMIT-A00000001", "B0034376UiQUu9a5")
@@ -104,5 +111,6 @@ fn main() {
   }
 
   try_recall(register_of(numbers, 10))
+  try_repeats(register_of(numbers, 10))
   try_hard_numbers(register_of(numbers, 500))
 }
