@@ -125,17 +125,11 @@ fn first_distinct(numbers: [Str], limit: Size) -> List<Str> {
     invariant seen.size <= limit and seen.size == group_size(numbers[..at])
     invariant every other: Text { seen.has(other) == numbers[..at].has(other) }
 
-    proof groups_only_grow(numbers, at)
     if seen.size == limit { break }
     seen.add(number)
   }
 
   seen.into_list()
-}
-
-proof fn groups_only_grow(numbers: [Str], count: Int) {
-  require 0 <= count <= numbers.size
-  claim group_size(numbers[..count]) <= group_size(numbers)
 }
 
 fn separate(smaller: [Str], larger: [Str], smaller_group: Status) -> Stack fails Conflict {
