@@ -40,10 +40,12 @@ demo/main.stet is a longer example.
 | `exceptions.encode()`, `Exceptions.decode(bytes)` | Write and read a table. `decode` fails with `Unreadable`. |
 
 ## What's up to you
-- **List every permit that was issued before the cutoff.** A number that's in neither list but is checked with an earlier time gets an arbitrary answer. So this can't spot a forged or mistyped number.
+- **List every permit that was issued before the cutoff.** A number that's in neither list but is checked with an earlier time gets an arbitrary answer, usually the larger group's. So this can't spot a forged or mistyped number.
 - **Use the time that a permit entered the register,** and not a backdated one. If permits only show a date, put the cutoff at midnight.
 - **Spell each number one way.** Numbers are compared byte for byte.
-- **Keep one table for each file,** and record in it every change since the cutoff, including those made during the build. To carry on after a restart, decode the last table that you published.
+- **Keep one table for each file,** and record in it every change since the cutoff, including those made during the build. That includes permits issued since the cutoff, even if they're in the lists.
+- **Save each table before you publish it,** and decode the last one to carry on after a restart. If you lose a published change, build a new file with a later cutoff, since checkers that have the change will refuse your later tables.
+- **Give each build a later cutoff than the last.** If you can't, record every change since the cutoff in the new table, in the same order. The file may be the very same, and then the old tables still apply to it.
 - **Have a device save a table only after `update` accepts it,** and apply it again after a restart. Before it switches to a new file, it should compare cutoffs and get that file's table too.
 - **Sign the downloads, or send them over a trusted channel.** Their checksum only catches accidents.
 
@@ -74,7 +76,8 @@ The rules that span several calls are in proved.stet, which makes the same calls
 
 ### Where the proofs stop
 - They take your lists and times as given, and say nothing about the answer for an unlisted number with an early time and no exception.
-- They're about one `Checker`, from when it's opened. Saving its table across a restart is up to you.
+- They're about one `Checker`, from when it's opened. Saving its table across a restart is up to you, and so is never going back to an older file.
+- A checker is only proved to reach the newest table if each table continues the one before, as it does when you keep recording in one `Exceptions`.
 - A file is known by its 64-bit checksum. If two files had the same one, each would accept the other's tables.
 - The register and the checker are taken to run the same version of this package.
 - They assume the claims of Stet's std, cursor and xxh, which are proved separately, and that work on several cores gives a plain loop's result.
@@ -82,6 +85,6 @@ The rules that span several calls are in proved.stet, which makes the same calls
 ## What's only tested
 - **The size of a file,** on several registers of ten million, and how little repeated numbers add to it. A builder that stored every number exactly would pass the proofs.
 - That layers stop, and numbers are stored exactly, just when NOTES.md says, and that the order of the lists doesn't show. The tuned builder has to write the same bytes as a plain one. The tests use real hash collisions, and groups that are large enough to be split among cores.
-- That the bytes are in the formats described, and that a file and a table in the first format can still be read.
+- That the bytes are in the formats described, and that a file and a table in the first format can still be read. For large filters, that's tested at a few known bits.
 - Which failure a bad download gets, and that one is refused if it's cut short or damaged in several bytes. A checksum can miss such damage, about once in 2^64 times.
 - Histories in which the file is rebuilt, against a model.

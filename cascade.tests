@@ -135,6 +135,23 @@ test "a table that was started afresh can't undo one either, however long it is"
   expect checker.check("A-1", earlier) == :revoked
 }
 
+test "once a register loses a published change, its tables are refused until there's a new file" {
+  var checker = Checker.open(small_file()), changes = Exceptions.new(small_file())
+  backup = changes.encode()
+  changes.record("A-1", :revoked)
+  checker.update(changes)
+
+  changes = Exceptions.decode(backup)
+  changes.record("A-2", :revoked)
+  changes.record("A-1", :revoked)
+  expect checker.update(changes) fails :out_of_date
+  expect checker.exceptions.changes == [Change { number: "A-1", status: :revoked }]
+}
+
+test "a rebuild with the same cutoff can give the same file, even from other lists" {
+  expect build(["A-1", "A-2"], ["A-4"], cutoff) == small_file()
+}
+
 test "a table for last month's file is refused, even if the register is the same" {
   var changes = Exceptions.new(build(["A-1", "A-2", "A-3"], ["A-4"], cutoff - 24h * 30))
   changes.record("A-4", :valid)
