@@ -26,13 +26,15 @@ pub type Unreadable = envelope.Unreadable
 pub type Answer = valid | revoked | not_covered
 
 // Why a checker refused an exception table.
-pub type Mismatch = other_file | out_of_date
+pub type Mismatch = other_file | out_of_date | diverged
 
 Mismatch is Shown {
   fn text(self) -> Text {
     match self {
       :other_file => "the exception table was made for another file"
       :out_of_date => "the exception table doesn't continue the one that the checker has"
+      :diverged =>
+        "the exception table disagrees with the one that the checker has, so a new file is needed"
     }
   }
 }

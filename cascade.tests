@@ -148,6 +148,31 @@ test "once a register loses a published change, its tables are refused until the
   expect checker.exceptions.changes == [Change { number: "A-1", status: :revoked }]
 }
 
+fn revoke(number: Str) -> Change { Change { number, status: :revoked } }
+
+// A table for the small file, as a checker would download it.
+fn table_of(changes: [Change]) -> Exceptions {
+  var exceptions = Exceptions.new(small_file())
+  for change in changes { exceptions.record(change.number, change.status) }
+  Exceptions.decode(exceptions.encode())
+}
+
+fn checker_with(changes: [Change]) -> Checker {
+  var checker = Checker.open(small_file())
+  checker.update(table_of(changes))
+  checker
+}
+
+test "a table that disagrees has diverged, and one that continues the checker's is still taken" {
+  var checker = checker_with([revoke("A-1")])
+  expect checker.update(table_of([revoke("A-2")])) fails :diverged
+  expect checker.check("A-1", earlier) == :revoked
+  expect checker.check("A-2", earlier) == :valid
+
+  checker.update(table_of([revoke("A-1"), revoke("A-3")]))
+  expect checker.check("A-3", earlier) == :revoked
+}
+
 test "a rebuild with the same cutoff can give the same file, even from other lists" {
   expect build(["A-1", "A-2"], ["A-4"], cutoff) == small_file()
 }
