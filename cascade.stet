@@ -76,6 +76,20 @@ pub fn Checker.update(edit self, take later: Exceptions) fails Mismatch {
 
   claim if fails { identical(self, old self) }
 
+  spec known = old @exceptions.changes
+
+  claim (fails :other_file) == (later.file_id != @file.id)
+
+  // A table has diverged just when the two have different changes at some position.
+  claim (fails :diverged)
+    == (later.file_id == @file.id
+      and any at in 0..min(known.size, later.changes.size) { later.changes[at] != known[at] })
+
+  // Devices ignore this failure, so the table mustn't hold anything new.
+  claim if fails :out_of_date {
+    later.changes.size < known.size and known.starts_with(later.changes)
+  }
+
   if later.file_id != @file.id { fail :other_file }
 
   // A table that's older, or was started afresh, could undo a revocation.

@@ -52,7 +52,8 @@ pub proof fn damage_is_refused(bytes: [u8], damaged: [u8], at: Size) {
 // downloads some of those, in any order, each named by how many changes had been made by then.
 //
 // It answers as of the newest table that has arrived, so a late one never undoes a revocation. Only
-// a number in both lists can make any of this fail.
+// a number in both lists can make any of this fail, so the checker is never told that it has
+// diverged.
 pub fn answer_after_downloads(
   valid: [Str],
   revoked: [Str],
