@@ -5,7 +5,6 @@
 - **What if a listed permit was issued at or after the cutoff?** That happens when the cutoff is midnight and the lists are taken at noon. The spec and rule 1 give every known permit its answer, but this one is reported as not covered, even if it's revoked, until an exception names it. To refuse such lists, `build` would need each permit's issue time.
 - **Should a forged permit be noticed?** The spec speaks only of issued permits. A number that was never issued, shown with a time before the cutoff, gets an arbitrary answer, which is usually the larger group's. So a revoked permit whose number is mistyped nearly always passes. Noticing it would take a file that grows with every valid permit.
 - **Who vouches for a download?** The spec doesn't say. Files and tables have a checksum against damage, and no signature.
-- **Should a checker be told when it can't catch up?** If the register loses a change that it has published, as by going back to a backup, checkers that have that change refuse all its later tables, and miss their revocations until there's a new file. The failure is `:out_of_date`, which a harmless late table gets too. A failure of its own would let a device warn its inspector.
 - **May two builds share a cutoff?** They may today, and nothing says which is later. They can even give the same bytes. If the register then starts an empty table, a checker that opens the file afresh accepts the old build's tables, and one of those can undo a revocation. README.md says how to avoid that. A build number in the file would rule it out, but takes a new argument and a new format.
 
 ## Rules that must always hold
@@ -14,8 +13,11 @@
 3. A permit's latest exception always overrides the filters, and changes no other permit's answer.
 4. A build always ends. If layers stop shrinking the mistakes, the remaining numbers are stored exactly.
 5. A damaged download is refused, and never crashes the checker.
-6. A revocation is never undone by an out-of-date exception table, or by one that was made for another file.
+6. A revocation is never undone by an exception table that's out of date, has diverged or was made for another file.
 7. The file is small: it grows with the smaller group, and hardly at all with the larger.
+8. A table that's refused as out of date holds no change that the checker lacks, so it's always safe to ignore.
+9. As long as the register keeps recording in one table, no checker is told that it has diverged, in whatever order the tables arrive.
+10. A table is accepted just when it's for the checker's file and begins with all of the checker's changes. A refused one changes no answer.
 
 ## Other rules
 - If the two groups are the same size, the first layer holds the revoked one.

@@ -33,11 +33,24 @@ demo/main.stet is a longer example.
 | `build(valid, revoked, cutoff)` | Returns the file's bytes. It fails with `Conflict` if a number is in both lists. |
 | `Checker.open(file)` | Reads a file, or fails with `Unreadable`. |
 | `checker.check(number, issued)` | Returns `:valid`, `:revoked` or `:not_covered`. |
-| `checker.update(exceptions)` | Takes a later table. It fails with `Mismatch` if the table is for another file, or doesn't continue the one that the checker has. |
+| `checker.update(exceptions)` | Takes a later table. It fails with `Mismatch` if the table is for another file, is out of date or has diverged, as described below. |
 | `checker.cutoff()`, `checker.exceptions` | Say what the checker knows. |
 | `Exceptions.new(file)` | Starts an empty table for a file. |
 | `exceptions.record(number, status)` | Revokes, reinstates or adds a permit. `status(number)` and `changes` read it back. |
 | `exceptions.encode()`, `Exceptions.decode(bytes)` | Write and read a table. `decode` fails with `Unreadable`. |
+
+## When a table is refused
+A checker accepts a table for its file that begins with all of its own changes, in their order. Two changes are the same if they have the same number and status. A refused table changes nothing, so a later one that does continue the checker's is still accepted.
+
+| Failure | The table | What the device does | What the register does |
+|-|-|-|-|
+| `:other_file` | Was made for another file, whatever it holds. | Fetches the current file and its table, and switches to them if the cutoff is later. Otherwise it keeps what it has. | Publishes each file together with its table. |
+| `:out_of_date` | Has just the first few of the checker's changes, or none. | Ignores it, since it holds nothing that the checker lacks. | Nothing, unless it has lost a change. |
+| `:diverged` | Is any other, whether it's shorter than the checker's, as long or longer. | Warns its inspector that revocations may be missed, and gets a new file. It keeps its table until then, since reopening the old file to take the refused one could undo a revocation. | Puts the lost changes back in its lists, and builds a new file with a later cutoff and a new table. |
+
+Tables diverge when the register loses a change that it has published, as by going back to a backup, and then records a different one. What a checker can tell has two limits:
+- **It can't tell which of two diverged tables is the register's current one.** A checker that's up to date also gets `:diverged` if a table with the lost change arrives late.
+- **A register that has lost a change looks merely late until it records a different one.** Until then its tables fail with `:out_of_date`, so a register that goes back to a backup shouldn't wait for a device to warn it.
 
 ## What's up to you
 - **List every permit that was issued before the cutoff.** A number that's in neither list but is checked with an earlier time gets an arbitrary answer, usually the larger group's. So this can't spot a forged or mistyped number.
@@ -68,8 +81,9 @@ The rules that span several calls are in proved.stet, which makes the same calls
 - The filters start from the group that has fewer different numbers, however long its list is.
 - A checker has the cutoff that `build` was given. A permit is reported as not covered exactly when it has no exception and was issued at that cutoff or later.
 - **The last change recorded for a permit decides its answer,** whatever the filters say and whenever it was issued, from `record`, through `encode`, `decode` and `update`, to `check`. Permits with no change keep the file's answer. A table is decoded with the same changes that it was encoded with.
-- In whatever order a file's tables arrive, a checker answers as of the newest that it has received, so a late one never undoes a revocation.
+- In whatever order a file's tables arrive, a checker answers as of the newest that it has received, so a late one never undoes a revocation. It's never told that it has diverged, as long as the register keeps recording in one table.
 - A checker accepts a table exactly when it has the file's checksum and begins with all the changes that the checker already has. A refused table changes nothing.
+- **A table that's refused as out of date holds no change that the checker lacks:** it's just the first few of the checker's. A table fails with `:other_file` exactly when it has another checksum, and with `:diverged` exactly when it has the file's and, at some position, a different change from the checker's.
 - A file or a table is refused if any one of its bytes has changed.
 - Building a file always comes to an end, and so do opening one, decoding a table and checking a permit. A check doesn't allocate.
 - No input makes the package panic, short of running out of memory.
@@ -87,4 +101,4 @@ The rules that span several calls are in proved.stet, which makes the same calls
 - That layers stop, and numbers are stored exactly, just when NOTES.md says, and that the order of the lists doesn't show. The tuned builder has to write the same bytes as a plain one. The tests use real hash collisions, and groups that are large enough to be split among cores.
 - That the bytes are in the formats described, and that a file and a table in the first format can still be read. For large filters, that's tested at a few known bits.
 - Which failure a bad download gets, and that one is refused if it's cut short or damaged in several bytes. A checksum can miss such damage, about once in 2^64 times.
-- Histories in which the file is rebuilt, against a model.
+- Histories in which the file is rebuilt or the register goes back to a backup, against a model.

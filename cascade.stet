@@ -25,14 +25,15 @@ pub type Unreadable = envelope.Unreadable
 
 pub type Answer = valid | revoked | not_covered
 
-// Why a checker refused an exception table.
+// Why a checker refused an exception table. It's always safe to ignore `out_of_date`. After
+// `diverged`, the checker may miss revocations until it has a new file.
 pub type Mismatch = other_file | out_of_date | diverged
 
 Mismatch is Shown {
   fn text(self) -> Text {
     match self {
       :other_file => "the exception table was made for another file"
-      :out_of_date => "the exception table doesn't continue the one that the checker has"
+      :out_of_date => "the exception table is older than the one that the checker has"
       :diverged =>
         "the exception table disagrees with the one that the checker has, so a new file is needed"
     }
@@ -93,7 +94,11 @@ pub fn Checker.update(edit self, take later: Exceptions) fails Mismatch {
   if later.file_id != @file.id { fail :other_file }
 
   // A table that's older, or was started afresh, could undo a revocation.
-  if not later.changes.starts_with(@exceptions.changes) { fail :out_of_date }
+  if not later.changes.starts_with(@exceptions.changes) {
+    if @exceptions.changes.starts_with(later.changes) { fail :out_of_date }
+    fail :diverged
+  }
+
   @exceptions = later
 }
 

@@ -131,7 +131,7 @@ test "a table that was started afresh can't undo one either, however long it is"
   changes = Exceptions.new(small_file())
   changes.record("A-2", :revoked)
   changes.record("A-3", :revoked)
-  expect checker.update(changes) fails :out_of_date
+  expect checker.update(changes) fails :diverged
   expect checker.check("A-1", earlier) == :revoked
 }
 
@@ -144,11 +144,12 @@ test "once a register loses a published change, its tables are refused until the
   changes = Exceptions.decode(backup)
   changes.record("A-2", :revoked)
   changes.record("A-1", :revoked)
-  expect checker.update(changes) fails :out_of_date
+  expect checker.update(changes) fails :diverged
   expect checker.exceptions.changes == [Change { number: "A-1", status: :revoked }]
 }
 
 fn revoke(number: Str) -> Change { Change { number, status: :revoked } }
+fn reinstate(number: Str) -> Change { Change { number, status: :valid } }
 
 // A table for the small file, as a checker would download it.
 fn table_of(changes: [Change]) -> Exceptions {
@@ -171,6 +172,44 @@ test "a table that disagrees has diverged, and one that continues the checker's 
 
   checker.update(table_of([revoke("A-1"), revoke("A-3")]))
   expect checker.check("A-3", earlier) == :revoked
+}
+
+test "a table with just the first few of the checker's changes, or none, is out of date" {
+  var checker = checker_with([revoke("A-1"), revoke("A-2")])
+  expect checker.update(table_of([revoke("A-1")])) fails :out_of_date
+  expect checker.update(table_of([])) fails :out_of_date
+  expect checker.update(table_of([revoke("A-1"), revoke("A-2")])) succeeds
+}
+
+test "a table can diverge though it's shorter, or has only changes that the checker has" {
+  var checker = checker_with([revoke("A-1"), revoke("A-2")])
+  expect checker.update(table_of([revoke("A-3")])) fails :diverged
+  expect checker.update(table_of([revoke("A-2")])) fails :diverged
+  expect checker.update(table_of([revoke("A-2"), revoke("A-1")])) fails :diverged
+}
+
+test "a table can diverge by a status alone, or though it's longer and has all the changes" {
+  var checker = checker_with([revoke("A-1")])
+  expect checker.update(table_of([reinstate("A-1")])) fails :diverged
+  expect checker.update(table_of([revoke("A-2"), revoke("A-1"), revoke("A-3")])) fails :diverged
+  expect checker.check("A-1", earlier) == :revoked
+  expect checker.check("A-3", earlier) == :valid
+}
+
+test "a table that skips one of the checker's changes has diverged" {
+  var checker = checker_with([reinstate("A-4"), revoke("A-4"), revoke("A-1")])
+  expect checker.update(table_of([reinstate("A-4")])) fails :out_of_date
+  expect checker.update(table_of([reinstate("A-4"), revoke("A-1")])) fails :diverged
+  expect checker.check("A-4", earlier) == :revoked
+}
+
+fn next_days_file() -> List<u8> { build(["A-1", "A-2", "A-3"], ["A-4"], cutoff + 24h) }
+
+test "a table for another file is neither out of date nor diverged" {
+  var checker = checker_with([revoke("A-1")]), changes = Exceptions.new(next_days_file())
+  expect checker.update(changes) fails :other_file
+  changes.record("A-2", :revoked)
+  expect checker.update(changes) fails :other_file
 }
 
 test "a rebuild with the same cutoff can give the same file, even from other lists" {
