@@ -101,4 +101,5 @@ The rules that span several calls are in proved.stet, which makes the same calls
 - That layers stop, and numbers are stored exactly, just when NOTES.md says, and that the order of the lists doesn't show. The tuned builder has to write the same bytes as a plain one. The tests use real hash collisions, and groups that are large enough to be split among cores.
 - That the bytes are in the formats described, and that a file and a table in the first format can still be read. For large filters, that's tested at a few known bits.
 - Which failure a bad download gets, and that one is refused if it's cut short or damaged in several bytes. A checksum can miss such damage, about once in 2^64 times.
+- The text that each failure is shown as.
 - Histories in which the file is rebuilt or the register goes back to a backup, against a model.

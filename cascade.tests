@@ -1,4 +1,5 @@
 import codec
+import crc
 import ./samples { numbered, twins }
 
 const cutoff = Moment.from_seconds(1_798_761_600)  // The start of 2027
@@ -210,6 +211,48 @@ test "a table for another file is neither out of date nor diverged" {
   expect checker.update(changes) fails :other_file
   changes.record("A-2", :revoked)
   expect checker.update(changes) fails :other_file
+}
+
+fn reason_for_table(take checker: Checker, later: Exceptions) -> Text? {
+  checker.update(later) catch mismatch { return "{mismatch}" }
+  none
+}
+
+test "each refused table is shown with its own reason" {
+  checker = checker_with([revoke("A-1")])
+  expect reason_for_table(checker, table_of([revoke("A-2")]))
+    == "the exception table disagrees with the one that the checker has, so a new file is needed"
+  expect reason_for_table(checker, table_of([]))
+    == "the exception table is older than the one that the checker has"
+  expect reason_for_table(checker, Exceptions.new(next_days_file()))
+    == "the exception table was made for another file"
+}
+
+fn reason_for_file(bytes: [u8]) -> Text? {
+  _ = Checker.open(bytes) catch unreadable { return "{unreadable}" }
+  none
+}
+
+test "each unreadable download is shown with its own reason" {
+  file = small_file()
+  expect reason_for_file(table_of([]).encode())
+    == "the download isn't of the kind that was expected"
+  expect reason_for_file(file[..file.size - 1]) == "the download is damaged or incomplete"
+
+  var format_2 = copy file[..file.size - 8]
+  format_2[4] = 2
+  format_2.put_le64(crc.crc64(0, format_2))
+  expect reason_for_file(format_2) == "the download has format 2, and only 1 can be read"
+}
+
+fn reason_for_lists(valid: [Str], revoked: [Str]) -> Text? {
+  _ = build(valid, revoked, cutoff) catch conflict { return "{conflict}" }
+  none
+}
+
+test "a conflict is shown with its permit's number" {
+  expect reason_for_lists(["A-1", "A-2", "A-3"], ["A-2", "A-4"])
+    == "permit A-2 is listed as both valid and revoked"
 }
 
 test "a rebuild with the same cutoff can give the same file, even from other lists" {
