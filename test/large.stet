@@ -49,6 +49,11 @@ fn try_register(register: Register, max_bits_each: F64) {
   if bits_each > max_bits_each { panic("the file is too large") }
 }
 
+fn refusal(edit checker: Checker, later: Exceptions) -> cascade.Mismatch? {
+  checker.update(later) catch mismatch { return mismatch }
+  none
+}
+
 // A recall of a tenth of all permits, made after the file was built.
 fn try_recall(register: Register) {
   file = cascade.build(register.valid, register.revoked, cutoff)
@@ -63,6 +68,13 @@ fn try_recall(register: Register) {
     "{recall_size.with_commas()} exceptions: {bytes.size.with_commas()} bytes, "
       + "recorded and applied in {(Clock.monotonic() - start).ms()} ms"
   )
+
+  // The register goes back to before the last change, and then makes a different one.
+  var restored = Exceptions.new(file)
+  for number in register.valid[..recall_size - 1] { restored.record(number, :revoked) }
+  if refusal(edit checker, restored) != :out_of_date { panic("a late table wasn't out of date") }
+  restored.record(register.valid[recall_size], :revoked)
+  if refusal(edit checker, restored) != :diverged { panic("a different table hadn't diverged") }
 
   for at, number in register.valid {
     expected: cascade.Answer = if at < recall_size { :revoked } else { :valid }
