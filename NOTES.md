@@ -1,15 +1,11 @@
 # Notes
 
 ## Open questions about the spec
-- **What makes a permit "newer"?** Filters can't tell a number that they've never seen from one that they have, and the spec doesn't say that numbers are issued in order. So a file has a cutoff time, and a check takes the permit's issue time along with its number. That assumes that an inspector can read the time, or at least the date, from the permit. Of 10,000 new permits that were shown with an earlier time, 99% passed as valid, with 1% of the register revoked.
-- **What if a listed permit was issued at or after the cutoff?** That happens when the cutoff is midnight and the lists are taken at noon. The spec and rule 1 give every known permit its answer, but this one is reported as not covered, even if it's revoked, until an exception names it. To refuse such lists, `build` would need each permit's issue time.
-- **Should a forged permit be noticed?** The spec speaks only of issued permits. A number that was never issued, shown with a time before the cutoff, gets an arbitrary answer, which is usually the larger group's. So a revoked permit whose number is mistyped nearly always passes. Noticing it would take a file that grows with every valid permit.
-- **Who vouches for a download?** The spec doesn't say. Files and tables have a checksum against damage, and no signature.
-- **May two builds share a cutoff?** They may today, and nothing says which is later. They can even give the same bytes. If the register then starts an empty table, a checker that opens the file afresh accepts the old build's tables, and one of those can undo a revocation. README.md says how to avoid that. A build number in the file would rule it out, but takes a new argument and a new format.
+There are none.
 
 ## Rules that must always hold
-1. Every permit known at build time gets the right answer: a revoked one never passes, and a valid one is never called revoked.
-2. A permit issued since the build is reported as not covered, unless an exception names it.
+1. Every listed permit that was issued before the file's cutoff gets the right answer: a revoked one never passes, and a valid one is never called revoked.
+2. A permit is "newer" if it was issued at or after the file's cutoff. It's reported as not covered until an exception names it, even if it's in the lists.
 3. A permit's latest exception always overrides the filters, and changes no other permit's answer.
 4. A build always ends. If layers stop shrinking the mistakes, the remaining numbers are stored exactly.
 5. A damaged download is refused, and never crashes the checker.

@@ -53,12 +53,12 @@ Tables diverge when the register loses a change that it has published, as by goi
 - **A register that has lost a change looks merely late until it records a different one.** Until then its tables fail with `:out_of_date`, so a register that goes back to a backup shouldn't wait for a device to warn it.
 
 ## What's up to you
-- **List every permit that was issued before the cutoff.** A number that's in neither list but is checked with an earlier time gets an arbitrary answer, usually the larger group's. So this can't spot a forged or mistyped number.
+- **List every permit that was issued before the cutoff.** Nothing is promised for a number that was never issued. One that's in neither list but is checked with an earlier time gets an arbitrary answer, usually the larger group's. So this can't spot a forged or mistyped number.
 - **Use the time that a permit entered the register,** and not a backdated one. If permits only show a date, put the cutoff at midnight.
 - **Spell each number one way.** Numbers are compared byte for byte.
-- **Keep one table for each file,** and record in it every change since the cutoff, including those made during the build. That includes permits issued since the cutoff, even if they're in the lists.
+- **Keep one table for each file,** and record in it every change since the cutoff, including those made during the build. That includes permits issued since the cutoff, even if they're in the lists: until an exception names one, it's not covered, whether it's valid or revoked.
 - **Save each table before you publish it,** and decode the last one to carry on after a restart. If you lose a published change, build a new file with a later cutoff, since checkers that have the change will refuse your later tables.
-- **Give each build a later cutoff than the last.** If you can't, record every change since the cutoff in the new table, in the same order. The file may be the very same, and then the old tables still apply to it.
+- **Give each build a later cutoff than the last.** There's no build number, so two builds that give the same bytes are one file, with one table. Keep recording in that table, since an empty one would let an old table undo a revocation on a freshly opened checker.
 - **Have a device save a table only after `update` accepts it,** and apply it again after a restart. Before it switches to a new file, it should compare cutoffs and get that file's table too.
 - **Sign the downloads, or send them over a trusted channel.** Their checksum only catches accidents.
 
