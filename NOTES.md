@@ -8,18 +8,21 @@ There are none.
 2. A permit is "newer" if it was issued at or after the file's cutoff. It's reported as not covered until an exception names it, even if it's in the lists.
 3. A permit's latest exception always overrides the filters, and changes no other permit's answer.
 4. A build always ends. If layers stop shrinking the mistakes, the remaining numbers are stored exactly.
-5. A damaged download is refused, and never crashes the checker.
+5. A damaged file, table or supplement is refused, and never crashes the checker.
 6. A revocation is never undone by an exception table that's out of date, has diverged or was made for another file.
 7. The file is small: it grows with the smaller group, and hardly at all with the larger.
 8. A table that's refused as out of date holds no change that the checker lacks, so it's always safe to ignore.
-9. As long as the register keeps recording in one table, no checker is told that it has diverged, in whatever order the tables arrive.
+9. As long as the register keeps recording in one table, a checker answers as of the newest table or supplement that it has accepted, and is never told that it has diverged, however downloads are lost, repeated or reordered.
 10. A table is accepted just when it's for the checker's file and begins with all of the checker's changes. A refused one changes no answer.
+11. A supplement that leaves no gap does to a checker exactly what its whole table would do, so no change is ever skipped, applied twice or applied out of order. The one limit is that a disagreement before its start may be missed, no more often than a 64-bit checksum misses damage.
+12. A supplement for the checker's file fails as a gap just when it starts after more changes than the checker has. So a device that asks with its own count never gets a gap, and nor does one that fetches a whole table. A refused supplement changes nothing.
+13. A supplement takes at most 64 bytes more than its changes take in a table. The time to make one or to take one grows with the supplement, and not with the table.
 
 ## Other rules
 - If the two groups are the same size, the first layer holds the revoked one.
-- Layers stop at the first one that would let through all the numbers that it's meant to stop. The numbers that it would have held are stored exactly, and can be read from the file, as can those in an exception table.
+- Layers stop at the first one that would let through all the numbers that it's meant to stop. The numbers that it would have held are stored exactly, and can be read from the file, as can those in an exception table or a supplement.
 - The order of the lists doesn't change the file.
 - A number may be repeated within its list, and counts once toward its group's size. Repeats in the smaller group don't change the file. Each time that they double the larger group's list, they add up to about 1.5 bits for each number of the smaller.
 - The empty text is a number like any other.
 - Recording the status that a table already gives a permit adds nothing to it.
-- A file or a table in a format other than version 1 is refused, and the failure gives its version.
+- A file, a table or a supplement in a format other than version 1 is refused, and the failure gives its version.
