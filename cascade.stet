@@ -19,6 +19,7 @@ import ./stack
 
 pub type Status = stack.Status
 pub type Exceptions = exceptions.Exceptions
+pub type Supplement = exceptions.Supplement
 pub type Change = exceptions.Change
 pub type Conflict = stack.Conflict
 pub type Unreadable = envelope.Unreadable

@@ -6,8 +6,11 @@
 //   8 bytes   the checksum of the file that it belongs to
 //   count     of changes, each a status byte, a size and that many bytes of UTF-8
 
+part supplement
+
 must not panic
 
+import crc
 import cursor { Cursor }
 import leb128
 import ./encoding
@@ -21,10 +24,14 @@ pub type Exceptions {
   pub readonly file_id: u64,
   pub readonly changes: List<Change> = [],
   latest: Map<Text, Status> = Map(),
+  // The checksum of the first 0, 1, 2… changes, so that a supplement never has to read them.
+  checksums: List<u64> = [0],
 }
   claim every number: Text { @latest.get(number) == last_status(@changes, number) }
   // No change repeats the status that its permit already had.
   claim every at, change in @changes { last_status(@changes[..at], change.number) != change.status }
+  claim @checksums.size == @changes.size + 1
+  claim every count, checksum in @checksums { checksum == checksum_of(@changes[..count]) }
 
 // The status that the last change to a permit gave it, if it has any.
 pub spec fn last_status(changes: [Change], number: Str) -> Status? {
@@ -59,7 +66,9 @@ pub fn Exceptions.record(edit self, number: Str, status: Status) {
   claim @changes == with_change(old @changes, Change { number, status })
 
   if @latest.get(number) == status { return }
-  @changes.push(Change { number, status })
+  change = Change { number, status }
+  @checksums.push(checksum_after(@checksums[@changes.size], change))
+  @changes.push(change)
   @latest[number] = status
 }
 
