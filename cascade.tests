@@ -268,6 +268,38 @@ test "a table for last month's file is refused, even if the register is the same
   expect checker.check("A-4", earlier) == :revoked
 }
 
+// ## Supplements
+
+const four_changes = [revoke("A-1"), revoke("A-2"), reinstate("A-1"), reinstate("A-5")]
+
+test "a supplement with any one byte changed, or that's cut short, is refused" {
+  download = table_of(four_changes).supplement_after(2).encode()
+  for at in 0..download.size {
+    expect Supplement.decode(download[..at]) fails :damaged
+
+    for flipped_bits in 1..=255 {
+      var damaged = copy download
+      damaged[at] ^= u8(flipped_bits)
+      if at < 4 {
+        expect Supplement.decode(damaged) fails :wrong_kind
+      } else {
+        expect Supplement.decode(damaged) fails :damaged
+      }
+    }
+  }
+}
+
+test "a supplement isn't taken for a file or a table, nor either of them for a supplement" {
+  download = table_of(four_changes).supplement_after(2).encode()
+  expect Checker.open(download) fails :wrong_kind
+  expect Exceptions.new(download) fails :wrong_kind
+  expect Exceptions.decode(download) fails :wrong_kind
+  expect Supplement.decode(small_file()) fails :wrong_kind
+  expect Supplement.decode(table_of(four_changes).encode()) fails :wrong_kind
+}
+
+// ## The first format
+
 // Downloads outlive the program that made them, so these two must never be regenerated.
 const first_format_file =
   "52564b4601002034d2f6630600010403119e812ae5774fcab5063e7f8b3f698685a60108a148e8c43180048402"

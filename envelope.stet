@@ -16,6 +16,7 @@ const checksum_size = 8
 pub table Kind | tag: Str {
   file         | "RVKF"
   exceptions   | "RVKX"
+  supplement   | "RVKS"
 }
 
 // Why a download couldn't be read.

@@ -85,14 +85,7 @@ pub fn Exceptions.encode(self) -> List<u8> {
 
   var body = List<u8>()
   encoding.write_word(edit body, @file_id)
-  leb128.put(edit body, u64(@changes.size))
-  for at, change in @changes {
-    invariant body == header_bytes(@file_id, @changes.size) + @changes[..at].flat_map(change_bytes)
-
-    encoding.write_status(edit body, change.status)
-    cursor.put_length_prefixed(edit body, change.number)
-  }
-
+  write_changes(edit body, @changes)
   envelope.seal(:exceptions, body)
 }
 
@@ -110,13 +103,24 @@ pub fn Exceptions.decode(bytes: [u8]) -> Exceptions fails Unreadable {
 }
 
 pub spec fn table_bytes(file_id: u64, changes: [Change]) -> List<u8> {
-  header_bytes(file_id, changes.size) + changes.flat_map(change_bytes)
+  encoding.word_bytes(file_id) + changes_bytes(changes)
 }
 
-spec fn header_bytes(file_id: u64, count: Int) -> List<u8> {
-  require count >= 0
+spec fn changes_bytes(changes: [Change]) -> List<u8> {
+  leb128.encoding(changes.size) + changes.flat_map(change_bytes)
+}
 
-  encoding.word_bytes(file_id) + leb128.encoding(count)
+fn write_changes(edit body: List<u8>, changes: [Change]) {
+  claim body == old body + changes_bytes(changes)
+
+  leb128.put(edit body, u64(changes.size))
+  for at, change in changes {
+    invariant body
+      == old body + leb128.encoding(changes.size) + changes[..at].flat_map(change_bytes)
+
+    encoding.write_status(edit body, change.status)
+    cursor.put_length_prefixed(edit body, change.number)
+  }
 }
 
 fn read_table(edit input: Cursor) -> Exceptions {

@@ -1,4 +1,12 @@
 // The end of an exception table, for a checker that already has the rest.
+//
+// Its bytes are inside the wrapping that envelope.stet describes, and its fields are written as in
+// encoding.stet.
+//
+//   8 bytes   the checksum of the file that it belongs to
+//   count     of the changes that are left out, which is its start
+//   8 bytes   the checksum of those changes, as `checksum_after` works it out
+//   count     of changes, each as in a table
 
 part of exceptions
 
@@ -42,4 +50,64 @@ pub spec fn checksum_of(changes: [Change]) -> u64 {
 fn checksum_after(before: u64, change: Change) -> u64 {
   head = 2 * u64(change.number.size) + if change.status == :revoked { 1 } else { 0 }
   crc.crc64(crc.crc64(before, head.le_bytes()), change.number)
+}
+
+// Returns the supplement for checkers to download.
+pub fn Supplement.encode(self) -> List<u8> {
+  claim envelope.wraps(result, :supplement, supplement_bytes(self))
+
+  var body = List<u8>()
+  encoding.write_word(edit body, @file_id)
+  leb128.put(edit body, u64(@start))
+  encoding.write_word(edit body, @checksum_before)
+  write_changes(edit body, @changes)
+  envelope.seal(:supplement, body)
+}
+
+// Reads what `encode` wrote, to give to a checker.
+pub fn Supplement.decode(bytes: [u8]) -> Supplement fails Unreadable {
+  claim every sent: Supplement {
+    if envelope.wraps(bytes, :supplement, supplement_bytes(sent)) { succeeds and result == sent }
+  }
+
+  claim terminates
+
+  encoding.read_whole(envelope.open(:supplement, bytes).body, (edit input) => {
+    file_id = encoding.read_word(edit input)
+    start = input.varint_size()
+    checksum_before = encoding.read_word(edit input)
+    Supplement { file_id, start, checksum_before, changes: read_changes(edit input) }
+  })
+}
+
+pub spec fn supplement_bytes(supplement: Supplement) -> List<u8> {
+  encoding.word_bytes(supplement.file_id)
+    + leb128.encoding(supplement.start)
+    + encoding.word_bytes(supplement.checksum_before)
+    + changes_bytes(supplement.changes)
+}
+
+// Nothing is reserved by the count, so a false one runs out of input before it costs memory.
+fn read_changes(edit input: Cursor) -> List<Change> {
+  claim every sent: List<Change> {
+    if old input.rest == changes_bytes(sent) {
+      succeeds and result == sent and input.rest.is_empty()
+    }
+  }
+
+  count = input.varint_size()
+  var found = List<Change>()
+  for at in 0..count {
+    invariant every sent: List<Change> {
+      if old input.rest == changes_bytes(sent) {
+        count == sent.size
+          and found == sent[..at]
+          and input.rest == sent[at..].flat_map(change_bytes)
+      }
+    }
+
+    found.push(read_change(edit input))
+  }
+
+  found
 }
