@@ -3,6 +3,7 @@
 //     file = cascade.build(valid, revoked, cutoff)     // At the register
 //     checker = cascade.Checker.open(file)             // On the inspector's device
 //     checker.update(cascade.Exceptions.decode(bytes))
+//     checker.apply(cascade.Supplement.decode(more))   // Just the changes that it lacks
 //     answer = checker.check("PERMIT-1042", issued)
 //
 // A permit's number is any text, and is compared byte for byte.
@@ -14,7 +15,7 @@ must not panic
 
 import ./encoding { File }
 import ./envelope
-import ./exceptions { last_status }
+import ./exceptions { collide, last_status }
 import ./stack
 
 pub type Status = stack.Status
@@ -26,9 +27,10 @@ pub type Unreadable = envelope.Unreadable
 
 pub type Answer = valid | revoked | not_covered
 
-// Why a checker refused an exception table. It's always safe to ignore `out_of_date`. After
-// `diverged`, the checker may miss revocations until it has a new file.
-pub type Mismatch = other_file | out_of_date | diverged
+// Why a checker refused an exception table or a supplement. It's always safe to ignore
+// `out_of_date`. After `diverged`, the checker may miss revocations until it has a new file. Only a
+// supplement can leave a `gap`, and the device should then ask again from its own count.
+pub type Mismatch = other_file | out_of_date | diverged | gap
 
 Mismatch is Shown {
   fn text(self) -> Text {
@@ -37,6 +39,7 @@ Mismatch is Shown {
       :out_of_date => "the exception table is older than the one that the checker has"
       :diverged =>
         "the exception table disagrees with the one that the checker has, so a new file is needed"
+      :gap => "the supplement starts after changes that the checker doesn't have"
     }
   }
 }
@@ -92,15 +95,55 @@ pub fn Checker.update(edit self, take later: Exceptions) fails Mismatch {
     later.changes.size < known.size and known.starts_with(later.changes)
   }
 
-  if later.file_id != @file.id { fail :other_file }
+  claim if fails mismatch { mismatch != :gap }
 
-  // A table that's older, or was started afresh, could undo a revocation.
-  if not later.changes.starts_with(@exceptions.changes) {
-    if @exceptions.changes.starts_with(later.changes) { fail :out_of_date }
-    fail :diverged
+  if later.file_id != @file.id { fail :other_file }
+  check_continues(@exceptions.changes, later.changes)
+  @exceptions = later
+}
+
+// Takes the end of a later table, and does what `update` would with the whole of it. It may overlap
+// the checker's changes, but can't start after them.
+pub fn Checker.apply(edit self, supplement: Supplement) fails Mismatch {
+  spec known = old @exceptions.changes
+
+  claim (fails :other_file) == (supplement.file_id != @file.id)
+  claim (fails :gap) == (supplement.file_id == @file.id and supplement.start > known.size)
+  claim every whole: Exceptions {
+    if supplement.is_end_of(whole)
+        and supplement.file_id == @file.id
+        and supplement.start <= known.size
+        and not collide(known, whole.changes, supplement.start) {
+      if whole.changes.starts_with(known) {
+        succeeds and @exceptions.changes == whole.changes
+      } else if known.starts_with(whole.changes) {
+        fails :out_of_date
+      } else {
+        fails :diverged
+      }
+    }
   }
 
-  @exceptions = later
+  // Even if the checksum misses a disagreement, the checker loses nothing that it had.
+  claim @exceptions.changes.starts_with(known) and identical(@file, old @file)
+  claim if fails { identical(self, old self) }
+  claim terminates
+
+  start = supplement.start
+  if supplement.file_id != @file.id { fail :other_file }
+  if start > @exceptions.changes.size { fail :gap }
+  if supplement.checksum_before != @exceptions.checksum_before(start) { fail :diverged }
+  check_continues(@exceptions.changes[start..], supplement.changes)
+
+  overlap = @exceptions.changes.size - start
+  for change in supplement.changes[overlap..] { @exceptions.record(change.number, change.status) }
+}
+
+// A table that's older, or was started afresh, could undo a revocation.
+fn check_continues(known: [Change], later: [Change]) fails Mismatch {
+  if later.starts_with(known) { return }
+  if known.starts_with(later) { fail :out_of_date }
+  fail :diverged
 }
 
 // Returns the status of the permit that has this number and was issued at this time. If only the

@@ -271,6 +271,117 @@ test "a table for last month's file is refused, even if the register is the same
 // ## Supplements
 
 const four_changes = [revoke("A-1"), revoke("A-2"), reinstate("A-1"), reinstate("A-5")]
+const later_on = cutoff + 24h
+
+// A table's supplement, as a checker would download it.
+fn supplement_of(changes: [Change], count: Int) -> Supplement {
+  Supplement.decode(table_of(changes).supplement_after(count).encode())
+}
+
+test "a supplement brings a checker up to the register's table, and can be repeated" {
+  whole = table_of(four_changes)
+  var checker = checker_with(four_changes[..2])
+  checker.apply(supplement_of(four_changes, 2))
+  expect checker.check("A-1", earlier) == :valid
+  expect checker.check("A-2", earlier) == :revoked
+  expect checker.check("A-4", earlier) == :revoked
+  expect checker.check("A-5", later_on) == :valid
+  expect checker.check("A-6", later_on) == :not_covered
+  expect checker.exceptions.encode() == whole.encode()
+
+  for count in [2, 4] {
+    checker.apply(supplement_of(four_changes, count))
+    expect checker.exceptions.encode() == whole.encode()
+  }
+
+  checker.update(whole)
+  expect checker.exceptions.encode() == whole.encode()
+}
+
+test "a checker can pass on a supplement, which may overlap what another has" {
+  var first = Checker.open(small_file()), second = checker_with(four_changes[..3])
+  first.apply(supplement_of(four_changes, 0))
+  second.apply(Supplement.decode(first.exceptions.supplement_after(1).encode()))
+  expect first.exceptions.changes == four_changes
+  expect second.exceptions.changes == four_changes
+}
+
+fn reason_for_supplement(edit checker: Checker, supplement: Supplement) -> Text? {
+  checker.apply(supplement) catch mismatch { return "{mismatch}" }
+  none
+}
+
+test "a supplement that starts too late leaves a gap, until the checker has caught up" {
+  var checker = checker_with(four_changes[..1])
+  for count in [2, 4, 9] {
+    expect checker.apply(supplement_of(four_changes, count)) fails :gap
+    expect reason_for_supplement(edit checker, supplement_of(four_changes, count))
+      == "the supplement starts after changes that the checker doesn't have"
+  }
+
+  expect checker.check("A-1", earlier) == :revoked
+  expect checker.check("A-2", earlier) == :valid
+  expect checker.check("A-5", later_on) == :not_covered
+  expect checker.apply(supplement_of(four_changes, 1)) succeeds
+  expect checker.apply(supplement_of(four_changes, 9)) succeeds
+}
+
+test "a supplement of an older table is out of date" {
+  var checker = checker_with(four_changes)
+  expect checker.apply(supplement_of(four_changes[..2], each(0, 1, 4))) fails :out_of_date
+  expect checker.check("A-1", earlier) == :valid
+}
+
+test "a supplement has diverged whether it disagrees before its start or after" {
+  (known, count) = each(
+    ([revoke("A-3"), revoke("A-2")], 2),
+    ([revoke("A-2"), revoke("A-1")], 2),
+    ([revoke("A-1"), revoke("A-3")], 1),
+  )
+
+  var checker = checker_with(known)
+  expect checker.apply(supplement_of(four_changes, count)) fails :diverged
+  expect checker.check("A-5", later_on) == :not_covered
+  expect checker.exceptions.changes == known
+}
+
+test "a gap hides a divergence until the device asks again" {
+  var checker = checker_with([revoke("A-3")])
+  expect checker.apply(supplement_of(four_changes, 2)) fails :gap
+  expect checker.apply(supplement_of(four_changes, 1)) fails :diverged
+  expect checker.check("A-5", later_on) == :not_covered
+}
+
+test "an empty supplement of a shorter table can have diverged" {
+  var checker = checker_with(four_changes)
+  expect checker.apply(supplement_of([revoke("A-3")], 4)) fails :diverged
+}
+
+test "a supplement for another file is refused as that, even if it would leave a gap" {
+  var checker = Checker.open(small_file()), changes = Exceptions.new(next_days_file())
+  for change in four_changes { changes.record(change.number, change.status) }
+  download = changes.supplement_after(each(0, 3)).encode()
+  expect checker.apply(Supplement.decode(download)) fails :other_file
+}
+
+test "a device that restores its saved table carries on with supplements" {
+  var checker = Checker.open(small_file()), restarted = Checker.open(small_file())
+  checker.apply(supplement_of(four_changes[..3], 0))
+  restarted.update(Exceptions.decode(checker.exceptions.encode()))
+  restarted.apply(supplement_of(four_changes, 3))
+  expect restarted.exceptions == table_of(four_changes)
+}
+
+test "a change that repeats its permit's status, as no table's does, adds nothing" {
+  // This is the supplement after 1, with A-1 written over A-2 and its checksum mended.
+  download = table_of(four_changes[..2]).supplement_after(1).encode()
+  var body = copy envelope.open(:supplement, download).body
+  body[body.size - 1] = '1'
+
+  var checker = checker_with(four_changes[..1])
+  checker.apply(Supplement.decode(envelope.seal(:supplement, body)))
+  expect checker.exceptions == table_of(four_changes[..1])
+}
 
 test "a supplement with any one byte changed, or that's cut short, is refused" {
   download = table_of(four_changes).supplement_after(2).encode()

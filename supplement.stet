@@ -34,9 +34,23 @@ pub fn Exceptions.supplement_after(self, count: Int) -> Supplement {
   Supplement {
     file_id: @file_id,
     start,
-    checksum_before: @checksums[start],
+    checksum_before: @checksum_before(start),
     changes: copy @changes[start..],
   }
+}
+
+internal fn Exceptions.checksum_before(self, start: Size) -> u64 {
+  require start <= @changes.size
+  claim result == checksum_of(@changes[..start])
+
+  @checksums[start]
+}
+
+// Whether two lists differ in their first `count` changes, in a way that the checksum misses.
+pub spec fn collide(ours: [Change], theirs: [Change], count: Int) -> Bool {
+  0 <= count <= min(ours.size, theirs.size)
+    and ours[..count] != theirs[..count]
+    and checksum_of(ours[..count]) == checksum_of(theirs[..count])
 }
 
 pub spec fn checksum_of(changes: [Change]) -> u64 {
