@@ -411,12 +411,15 @@ test "a supplement isn't taken for a file or a table, nor either of them for a s
 
 // ## The first format
 
-// Downloads outlive the program that made them, so these two must never be regenerated.
+// Downloads outlive the program that made them, so these must never be regenerated.
 const first_format_file =
   "52564b4601002034d2f6630600010403119e812ae5774fcab5063e7f8b3f698685a60108a148e8c43180048402"
     + "0851090487000020100208000000000010002001104230303334333736556951557539613571feeaba25fc9f7d"
 
 const first_format_table = "52564b580171feeaba25fc9f7d03010256300002523000034e4557a888d3da3a8be290"
+
+const first_format_supplement =
+  "52564b530171feeaba25fc9f7d035df7c033a7fa3b240101025631979c037833e9ded8"
 
 test "a file in the first format still gives the right answers" {
   checker = Checker.open(try codec.from_hex(first_format_file))
@@ -433,4 +436,11 @@ test "a table in the first format still applies to its file" {
   expect checker.check("V0", earlier) == :revoked
   expect checker.check("R0", earlier) == :valid
   expect checker.check("NEW", cutoff) == :valid
+}
+
+test "a supplement in the first format still continues its table" {
+  var checker = Checker.open(try codec.from_hex(first_format_file))
+  checker.update(Exceptions.decode(try codec.from_hex(first_format_table)))
+  checker.apply(Supplement.decode(try codec.from_hex(first_format_supplement)))
+  expect checker.check("V1", earlier) == :revoked
 }
