@@ -136,7 +136,7 @@ pub fn Checker.apply(edit self, supplement: Supplement) fails Mismatch {
   check_continues(@exceptions.changes[start..], supplement.changes)
 
   overlap = @exceptions.changes.size - start
-  for change in supplement.changes[overlap..] { @exceptions.record(change.number, change.status) }
+  @exceptions.record_all(supplement.changes[overlap..])
 }
 
 // A table that's older, or was started afresh, could undo a revocation.

@@ -72,6 +72,26 @@ pub fn Exceptions.record(edit self, number: Str, status: Status) {
   @latest[number] = status
 }
 
+internal fn Exceptions.record_all(edit self, more: [Change]) {
+  claim @changes.starts_with(old @changes) and @file_id == old @file_id
+
+  // The rest of a table is recorded in full, since none of its changes repeats a status.
+  claim every whole: Exceptions {
+    if whole.changes == old @changes + more { @changes == whole.changes }
+  }
+
+  for at, change in more {
+    invariant @changes.starts_with(old @changes) and @file_id == old @file_id
+    invariant every whole: Exceptions {
+      if whole.changes == old @changes + more {
+        @changes == whole.changes[..(old @changes).size + at]
+      }
+    }
+
+    @record(change.number, change.status)
+  }
+}
+
 // Returns the status that was last recorded for a permit.
 pub fn Exceptions.status(self, number: Str) -> Status? {
   claim result == last_status(@changes, number)
