@@ -172,7 +172,7 @@ fn read_table(edit input: Cursor) -> Exceptions {
   exceptions
 }
 
-spec fn change_bytes(change: Change) -> List<u8> {
+pub spec fn change_bytes(change: Change) -> List<u8> {
   encoding.status_bytes(change.status) + encoding.number_bytes(change.number)
 }
 

@@ -1,9 +1,10 @@
 // The rules that span several calls, from the register's lists to an inspector's answer. This file
 // is only here for its proofs, and makes the same calls that a user would.
 
-import ./cascade { Answer, Change, Checker, Exceptions, Mismatch, build }
+import leb128
+import ./cascade { Answer, Change, Checker, Exceptions, Mismatch, Supplement, build }
 import ./envelope { checksum_of, differs_only_at }
-import ./exceptions { last_status, with_change }
+import ./exceptions { change_bytes, collide, last_status, with_change }
 
 // A file can always be opened, and gives every permit that it was built from the right answer.
 pub proof fn known_permits_get_the_right_answer(
@@ -35,17 +36,72 @@ pub proof fn newer_permits_are_not_covered(
   }
 }
 
-// A file or a table is refused if any one of its bytes has changed.
+// A file, a table or a supplement is refused if any one of its bytes has changed.
 pub proof fn damage_is_refused(bytes: [u8], damaged: [u8], at: Size) {
   require differs_only_at(bytes, damaged, at)
   claim if Checker.open(bytes) succeeds { Checker.open(damaged) fails }
   claim if Exceptions.decode(bytes) succeeds { Exceptions.decode(damaged) fails }
+  claim if Supplement.decode(bytes) succeeds { Supplement.decode(damaged) fails }
 
   // A file is read through its envelope.
   envelope.one_wrong_byte_shows(bytes, damaged, at, :file)
 
   // So is a table.
   envelope.one_wrong_byte_shows(bytes, damaged, at, :exceptions)
+
+  // And so is a supplement.
+  envelope.one_wrong_byte_shows(bytes, damaged, at, :supplement)
+}
+
+// A supplement holds the changes after its start, and takes at most 64 bytes more than they do.
+pub proof fn supplements_are_small(whole: Exceptions, count: Int) {
+  require count >= 0
+
+  spec rest = whole.changes[min(count, whole.changes.size)..]
+
+  claim Supplement.decode(whole.supplement_after(count).encode()).changes == rest
+  claim whole.supplement_after(count).encode().size <= rest.flat_map(change_bytes).size + 64
+
+  sizes_are_short(whole.changes.size - rest.size)
+  sizes_are_short(rest.size)
+}
+
+proof fn sizes_are_short(size: Size) {
+  claim leb128.encoding(size).size <= 9 by { unfold leb128.encoding(size) 9 }
+}
+
+// One copy of a checker downloads a table's supplement, and another gets the whole table. Unless
+// there's a gap, or the checksum misses a disagreement, both fail in the same way or neither does,
+// and they then save the same bytes.
+pub fn supplement_acts_as_its_table(checker: Checker, whole: Exceptions, count: Int) -> Bool {
+  require count >= 0
+  spec start = min(count, whole.changes.size)
+  spec known = checker.exceptions.changes
+
+  claim if start <= known.size and not collide(known, whole.changes, start) { succeeds and result }
+
+  var by_supplement = copy checker, by_table = copy checker
+  var supplement_refusal: Mismatch? = none, table_refusal: Mismatch? = none
+  arrived = Supplement.decode(whole.supplement_after(count).encode())
+  by_supplement.apply(arrived) catch mismatch { supplement_refusal = mismatch }
+  by_table.update(whole) catch mismatch { table_refusal = mismatch }
+
+  supplement_refusal == table_refusal
+    and by_supplement.exceptions.encode() == by_table.exceptions.encode()
+}
+
+// A device that asks with its own count never gets a gap, whatever table answers. If that table
+// continues the device's, the device ends up with all of it.
+pub fn ask_with_own_count(edit checker: Checker, whole: Exceptions) {
+  spec known = old checker.exceptions
+
+  claim if fails Mismatch(mismatch) { mismatch != :gap }
+  claim if whole.file_id == known.file_id and whole.changes.starts_with(known.changes) {
+    succeeds and checker.exceptions.changes == whole.changes
+  }
+
+  download = whole.supplement_after(checker.exceptions.changes.size).encode()
+  checker.apply(Supplement.decode(download))
 }
 
 // The register makes the changes in `history`, and publishes a table after each. A checker then

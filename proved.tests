@@ -27,3 +27,15 @@ test "only a table for the same file is taken" {
     history,
   ) fails Mismatch.other_file
 }
+
+test "a supplement acts as its table, and a device's own count is enough to catch up" {
+  file = build(["A-1"], ["A-2"], cutoff)
+  var checker = Checker.open(file)
+  checker.update(Exceptions.decode(published(file, history[..1])))
+  whole = Exceptions.decode(published(file, history))
+  expect supplement_acts_as_its_table(checker, whole, each(0, 1))
+  expect not supplement_acts_as_its_table(checker, whole, 2)  // A gap
+
+  ask_with_own_count(edit checker, whole)
+  expect checker.exceptions == whole
+}
