@@ -104,23 +104,26 @@ pub fn ask_with_own_count(edit checker: Checker, whole: Exceptions) {
   checker.apply(Supplement.decode(download))
 }
 
+// The table as it stood once `made` changes had been made, or its supplement after some count.
+pub data Download { made: Size, supplement_after: Size? = none }
+
 // The register makes the changes in `history`, and publishes a table after each. A checker then
-// downloads some of those, in any order, each named by how many changes had been made by then.
+// downloads some of those or their supplements, in any order.
 //
-// It answers as of the newest table that has arrived, so a late one never undoes a revocation. Only
-// a number in both lists can make any of this fail, so the checker is never told that it has
+// It answers as of the newest download that left no gap, so a late one never undoes a revocation.
+// Only a number in both lists can make any of this fail, so the checker is never told that it has
 // diverged.
 pub fn answer_after_downloads(
   valid: [Str],
   revoked: [Str],
   cutoff: Moment,
   history: [Change],
-  downloads: [Size],
+  downloads: [Download],
   number: Str,
   issued: Moment,
 ) -> Answer {
-  require every count in downloads { count <= history.size }
-  spec changed_to = last_status(history[..newest(downloads)], number)
+  require every download in downloads { download.made <= history.size }
+  spec changed_to = last_status(history[..newest(history, downloads)], number)
 
   claim fails == valid.any(each => revoked.has(each))
   claim if succeeds and changed_to == :valid { result == :valid }
@@ -136,13 +139,18 @@ pub fn answer_after_downloads(
 
   file = build(valid, revoked, cutoff)
   var checker = Checker.open(file)
-  for at, count in downloads {
-    invariant checker.exceptions.changes == recorded(history[..newest(downloads[..at])])
+  for at, download in downloads {
+    invariant checker.exceptions.changes == recorded(history[..newest(history, downloads[..at])])
 
-    proof later_tables_continue(history, count, newest(downloads[..at]))
-    proof later_tables_continue(history, newest(downloads[..at]), count)
-    arrived = Exceptions.decode(published(file, history[..count]))
-    checker.update(arrived) catch :out_of_date {}
+    proof later_tables_continue(history, download.made, newest(history, downloads[..at]))
+    proof later_tables_continue(history, newest(history, downloads[..at]), download.made)
+    whole = Exceptions.decode(published(file, history[..download.made]))
+    if download.supplement_after is some(count) {
+      arrived = Supplement.decode(whole.supplement_after(count).encode())
+      checker.apply(arrived) catch :out_of_date | :gap {}
+    } else {
+      checker.update(whole) catch :out_of_date {}
+    }
   }
 
   checker.check(number, issued)
@@ -177,12 +185,30 @@ fn published(file: [u8], history: [Change]) -> List<u8> {
   changes.encode()
 }
 
-spec fn newest(downloads: [Size]) -> Int {
-  claim every count in downloads { count <= result }
-  claim result == 0 or any count in downloads { count == result }
+// How many changes had been made by the newest of the downloads that left no gap.
+spec fn newest(history: [Change], downloads: [Download]) -> Int {
+  require every download in downloads { download.made <= history.size }
+  claim every download in downloads {
+    if download.supplement_after is none { download.made <= result }
+  }
+
+  claim result == 0 or any download in downloads { download.made == result }
 
   last = downloads.last() else return 0
-  max(newest(downloads[..downloads.size - 1]), last)
+  before = newest(history, downloads[..downloads.size - 1])
+  if leaves_gap(
+    recorded(history[..before]),
+    recorded(history[..last.made]),
+    last.supplement_after,
+  ) {
+    before
+  } else {
+    max(before, last.made)
+  }
+}
+
+spec fn leaves_gap(known: [Change], whole: [Change], supplement_after: Size?) -> Bool {
+  supplement_after is some(count) and min(count, whole.size) > known.size
 }
 
 // What a table keeps of a history.

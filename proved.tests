@@ -7,8 +7,12 @@ const history = [
   Change { number: "A-1", status: :revoked },
 ]
 
-fn answer_after(downloads: [Size]) -> Answer {
+fn answer_for(downloads: [Download]) -> Answer {
   answer_after_downloads(["A-1"], ["A-2"], cutoff, history, downloads, "A-1", cutoff)
+}
+
+fn answer_after(downloads: [Size]) -> Answer {
+  answer_for(downloads.map(made => Download { made }))
 }
 
 test answer_after {
@@ -16,6 +20,15 @@ test answer_after {
   [1]          => :valid
   [1, 2]       => :revoked
   [2, 1, 0, 2] => :revoked
+}
+
+test "a supplement counts once it leaves no gap" {
+  first = Download { made: 1, supplement_after: 0 }
+  second = Download { made: 2, supplement_after: 1 }
+  expect answer_for([second]) == :not_covered
+  expect answer_for([second, first]) == :valid
+  expect answer_for([second, first, second, first]) == :revoked
+  expect answer_for([Download { made: 1 }, second, Download { made: 1 }]) == :revoked
 }
 
 test "only a table for the same file is taken" {
