@@ -1,6 +1,7 @@
-// A register publishes a file and an exception table, and an inspector checks permits with them.
+// A register publishes a file, an exception table and a supplement, and an inspector checks permits
+// with them.
 
-import cascade { Checker, Exceptions }
+import cascade { Checker, Exceptions, Supplement }
 
 const cutoff = Moment.from_seconds(1_798_761_600)  // The start of 2027
 const last_year = cutoff - 24h * 200
@@ -38,5 +39,13 @@ fn main() {
   Console.print("With an exception table of {download.size} bytes as well:")
   show(checker, "PERMIT-42", last_year)
   show(checker, "PERMIT-700", last_year)
+  show(checker, "PERMIT-10001", this_year)
+
+  // The next day, the device asks for just the changes that it lacks.
+  changes.record("PERMIT-10001", :revoked)
+  supplement = changes.supplement_after(checker.exceptions.changes.size).encode()
+
+  checker.apply(Supplement.decode(supplement))
+  Console.print("And with a supplement of {supplement.size} bytes:")
   show(checker, "PERMIT-10001", this_year)
 }

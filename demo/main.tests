@@ -1,6 +1,6 @@
 import system { FakeLog, FakeStdout }
 
-test "the exceptions change all three answers" {
+test "the exceptions change all three answers, and a supplement changes one again" {
   var stdout = FakeStdout.new()
   code = with Console = edit stdout, Log = FakeLog.new() { main() }
   expect code == 0
@@ -13,6 +13,8 @@ test "the exceptions change all three answers" {
       PERMIT-42 is revoked
       PERMIT-700 is valid
       PERMIT-10001 is valid
+    And with a supplement of 45 bytes:
+      PERMIT-10001 is revoked
 
     """
 }
