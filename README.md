@@ -34,10 +34,50 @@ demo/main.stet is a longer example.
 | `Checker.open(file)` | Reads a file, or fails with `Unreadable`. |
 | `checker.check(number, issued)` | Returns `:valid`, `:revoked` or `:not_covered`. |
 | `checker.update(exceptions)` | Takes a later table. It fails with `Mismatch` if the table is for another file, is out of date or has diverged, as described below. |
+| `checker.apply(supplement)` | Takes the end of a later table. It fails as `update` would with the whole table, or with `Mismatch.gap`. |
 | `checker.cutoff()`, `checker.exceptions` | Say what the checker knows. |
 | `Exceptions.new(file)` | Starts an empty table for a file. |
 | `exceptions.record(number, status)` | Revokes, reinstates or adds a permit. `status(number)` and `changes` read it back. |
 | `exceptions.encode()`, `Exceptions.decode(bytes)` | Write and read a table. `decode` fails with `Unreadable`. |
+| `exceptions.supplement_after(count)` | Returns a table's changes after the first `count`, which can't be negative. `start` and `changes` read it back. |
+| `supplement.encode()`, `Supplement.decode(bytes)` | Write and read a supplement. `decode` fails with `Unreadable`. |
+
+## Downloading only what's new
+A table holds the whole history, so it keeps growing. A *supplement* is just its end: the changes after some count, which is its *start*. This is a day's round:
+
+```stet
+import permits/cascade { Checker, Exceptions, Supplement }
+
+fn main() {
+  cutoff = Moment.from_seconds(1_798_761_600)
+  file = cascade.build(["A-1", "A-2", "A-3"], ["A-4"], cutoff)
+  var changes = Exceptions.new(file), checker = Checker.open(file)
+  changes.record("A-1", :revoked)  // Yesterday's change, which this device missed
+
+  // The register records today's changes, saves its table, and publishes them for all devices.
+  yesterdays_count = changes.changes.size
+  changes.record("A-2", :revoked)
+  todays = changes.supplement_after(yesterdays_count).encode()
+
+  checker.apply(Supplement.decode(todays)) catch :gap {
+    // The device has missed a day, so it asks the register again, from its own count.
+    missing = changes.supplement_after(checker.exceptions.changes.size).encode()
+    checker.apply(Supplement.decode(missing))
+  }
+
+  // The device now has the register's whole table, and saves `checker.exceptions.encode()`.
+  Console.print(checker.check("A-1", cutoff - 24h).name)  // revoked
+  Console.print(checker.check("A-2", cutoff - 24h).name)  // revoked
+}
+```
+Any table can give a supplement, including a checker's. If it has fewer changes than were asked to be left out, the supplement starts at its end, and holds none. Supplements and whole tables can be mixed in any order. A checker decides in this order:
+1. A supplement for another file fails with `:other_file`.
+2. One that starts after more changes than the checker has fails with `:gap`. **The device then asks again from its own count, or fetches the whole table,** and neither can leave a gap. Until it does, it may miss revocations.
+3. Any other is accepted, out of date or diverged just as its whole table would be. So it may overlap what the checker has, and a disagreement counts even if it lies before the start.
+
+A refused supplement changes nothing. What a checker can tell from a supplement has two more limits than those below:
+- **A gap hides a divergence** until the device asks again.
+- **A disagreement before the start may be missed by accident,** since a supplement carries only a checksum of those changes. That happens no more often than a 64-bit checksum misses damage, about once in 2^64 times.
 
 ## When a table is refused
 A checker accepts a table for its file that begins with all of its own changes, in their order. Two changes are the same if they have the same number and status. A refused table changes nothing, so a later one that does continue the checker's is still accepted.
@@ -57,9 +97,9 @@ Tables diverge when the register loses a change that it has published, as by goi
 - **Use the time that a permit entered the register,** and not a backdated one. If permits only show a date, put the cutoff at midnight.
 - **Spell each number one way.** Numbers are compared byte for byte.
 - **Keep one table for each file,** and record in it every change since the cutoff, including those made during the build. That includes permits issued since the cutoff, even if they're in the lists: until an exception names one, it's not covered, whether it's valid or revoked.
-- **Save each table before you publish it,** and decode the last one to carry on after a restart. If you lose a published change, build a new file with a later cutoff, since checkers that have the change will refuse your later tables.
+- **Save each table before you publish it or a supplement of it,** and decode the last one to carry on after a restart. If you lose a published change, build a new file with a later cutoff, since checkers that have the change will refuse your later tables.
 - **Give each build a later cutoff than the last.** There's no build number, so two builds that give the same bytes are one file, with one table. Keep recording in that table, since an empty one would let an old table undo a revocation on a freshly opened checker.
-- **Have a device save a table only after `update` accepts it,** and apply it again after a restart. Before it switches to a new file, it should compare cutoffs and get that file's table too.
+- **Have a device save a table only after `update` accepts it,** and give it to `update` again after a restart. Once `apply` accepts a supplement, the table to save is `checker.exceptions`. Before it switches to a new file, it should compare cutoffs and get that file's table too.
 - **Sign the downloads, or send them over a trusted channel.** Their checksum only catches accidents.
 
 ## Size and speed
@@ -72,7 +112,11 @@ test/large.stet measured these on four cores, with numbers of 17 characters.
 | 10 million | 5 million | 2.7 MB | 1.6 s | 70 ns |
 | 100 million | 1 million | 1.7 MB | 1.2 s | 65 ns |
 
-An exception takes its number's length and about two bytes more. The formats are described at the top of envelope.stet, encoding.stet, exceptions.stet and bloom.stet.
+An exception takes its number's length and about two bytes more. A supplement takes what its changes do, and 31 to 47 bytes more, so a month of 500 changes a day, with numbers of 16 characters, comes to 271 KB.
+
+The time to make or take a supplement grows with the supplement, and not with the table. With a million changes in the table, test/supplements.stet records one more, sends it and takes it in about 2 µs. That's an average, since a table that outgrows its memory has to move now and then. Saving a table still writes all of it.
+
+The formats are described at the top of envelope.stet, encoding.stet, exceptions.stet, supplement.stet and bloom.stet.
 
 ## What's proved
 The rules that span several calls are in proved.stet, which makes the same calls that you would.
@@ -81,25 +125,32 @@ The rules that span several calls are in proved.stet, which makes the same calls
 - The filters start from the group that has fewer different numbers, however long its list is.
 - A checker has the cutoff that `build` was given. A permit is reported as not covered exactly when it has no exception and was issued at that cutoff or later.
 - **The last change recorded for a permit decides its answer,** whatever the filters say and whenever it was issued, from `record`, through `encode`, `decode` and `update`, to `check`. Permits with no change keep the file's answer. A table is decoded with the same changes that it was encoded with.
-- In whatever order a file's tables arrive, a checker answers as of the newest that it has received, so a late one never undoes a revocation. It's never told that it has diverged, as long as the register keeps recording in one table.
+- As long as the register keeps recording in one table, a checker answers as of the newest table or supplement that has arrived without leaving a gap, however they're lost, repeated or reordered. So a late one never undoes a revocation, and the checker is never told that it has diverged.
 - A checker accepts a table exactly when it has the file's checksum and begins with all the changes that the checker already has. A refused table changes nothing.
 - **A table that's refused as out of date holds no change that the checker lacks:** it's just the first few of the checker's. A table fails with `:other_file` exactly when it has another checksum, and with `:diverged` exactly when it has the file's and, at some position, a different change from the checker's.
-- A file or a table is refused if any one of its bytes has changed.
-- Building a file always comes to an end, and so do opening one, decoding a table and checking a permit. A check doesn't allocate.
-- No input makes the package panic, short of running out of memory.
+- **A supplement that leaves no gap does just what its whole table would,** from `supplement_after`, through its bytes, to `apply`, unless the checksum misses a disagreement before its start. Both fail in the same way or neither does, and the checker's table then encodes to the same bytes. Even if the checksum does miss one, the checker loses no change that it had.
+- A supplement fails with `:other_file` exactly when it has another file's checksum, and otherwise with `:gap` exactly when its start is greater than the checker's count. A refused one changes nothing, and a whole table never fails with `:gap`.
+- **A device that asks with its own count never gets a gap.** If the table that answers is for its file and continues its own, it ends up with all of that table.
+- A supplement holds just the table's changes after its start, and takes at most 64 bytes more than they take in a table.
+- A file, a table or a supplement is refused if any one of its bytes has changed.
+- Building a file always comes to an end, and so do opening one, decoding a table or a supplement, taking a supplement and checking a permit. A check doesn't allocate.
+- No input makes the package panic, short of running out of memory, or of asking for a supplement after a negative count.
 
 ### Where the proofs stop
 - They take your lists and times as given, and say nothing about the answer for an unlisted number with an early time and no exception.
 - They're about one `Checker`, from when it's opened. Saving its table across a restart is up to you, and so is never going back to an older file.
 - A checker is only proved to reach the newest table if each table continues the one before, as it does when you keep recording in one `Exceptions`.
 - A file is known by its 64-bit checksum. If two files had the same one, each would accept the other's tables.
+- How often the checksum misses a disagreement before a supplement's start isn't proved. It's the same CRC-64 as the downloads have.
 - The register and the checker are taken to run the same version of this package.
 - They assume the claims of Stet's std, cursor and xxh, which are proved separately, and that work on several cores gives a plain loop's result.
 
 ## What's only tested
 - **The size of a file,** on several registers of ten million, and how little repeated numbers add to it. A builder that stored every number exactly would pass the proofs.
 - That layers stop, and numbers are stored exactly, just when NOTES.md says, and that the order of the lists doesn't show. The tuned builder has to write the same bytes as a plain one. The tests use real hash collisions, and groups that are large enough to be split among cores.
-- That the bytes are in the formats described, and that a file and a table in the first format can still be read. For large filters, that's tested at a few known bits.
+- That the bytes are in the formats described, and that a file, a table and a supplement in the first format can still be read. For large filters, that's tested at a few known bits.
 - Which failure a bad download gets, and that one is refused if it's cut short or damaged in several bytes. A checksum can miss such damage, about once in 2^64 times.
+- **The time to make and take a supplement,** on a table of a million changes.
+- That the checksum in a supplement tells different changes apart, on short tables and on a large one that differs in its first change. A constant checksum would pass the proofs.
 - The text that each failure is shown as.
 - Histories in which the file is rebuilt or the register goes back to a backup, against a model.
