@@ -81,7 +81,6 @@ internal fn Exceptions.record_all(edit self, more: [Change]) {
   }
 
   for at, change in more {
-    invariant @changes.starts_with(old @changes) and @file_id == old @file_id
     invariant every whole: Exceptions {
       if whole.changes == old @changes + more {
         @changes == whole.changes[..(old @changes).size + at]

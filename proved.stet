@@ -62,13 +62,14 @@ pub proof fn supplements_are_small(whole: Exceptions, count: Int) {
   claim Supplement.decode(whole.supplement_after(count).encode()).changes == rest
   claim whole.supplement_after(count).encode().size <= rest.flat_map(change_bytes).size + 64
 
+  // Only two other fields vary in length. One is the start.
   sizes_are_short(whole.changes.size - rest.size)
+
+  // The other is the count of changes.
   sizes_are_short(rest.size)
 }
 
-proof fn sizes_are_short(size: Size) {
-  claim leb128.encoding(size).size <= 9 by { unfold leb128.encoding(size) 9 }
-}
+proof fn sizes_are_short(size: Size) { claim leb128.encoding(size).size <= 9 }
 
 // One copy of a checker downloads a table's supplement, and another gets the whole table. Unless
 // there's a gap, or the checksum misses a disagreement, both fail in the same way or neither does,
