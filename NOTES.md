@@ -24,5 +24,5 @@ There are none.
 - The order of the lists doesn't change the file.
 - A number may be repeated within its list, and counts once toward its group's size. Repeats in the smaller group don't change the file. Each time that they double the larger group's list, they add up to about 1.5 bits for each number of the smaller.
 - The empty text is a number like any other.
-- Recording the status that a table already gives a permit adds nothing to it.
+- Recording the status that a table already gives a permit adds nothing to it. Nor does such a change in a download, which only another program could have written.
 - A file, a table or a supplement in a format other than version 1 is refused, and the failure gives its version.
