@@ -4,6 +4,7 @@
 //     checker = cascade.Checker.open(file)             // On the inspector's device
 //     checker.update(cascade.Exceptions.decode(bytes))
 //     checker.apply(cascade.Supplement.decode(more))   // Just the changes that it lacks
+//     checker.take_pair(next_file, its_table)          // A file and its table, in one step
 //     answer = checker.check("PERMIT-1042", issued)
 //
 // A permit's number is any text, and is compared byte for byte.
@@ -27,10 +28,11 @@ pub type Unreadable = envelope.Unreadable
 
 pub type Answer = valid | revoked | not_covered
 
-// Why a checker refused an exception table or a supplement. It's always safe to ignore
-// `out_of_date`. After `diverged`, the checker may miss revocations until it has a new file. Only a
-// supplement can leave a `gap`, and the device should then ask again from its own count.
-pub type Mismatch = other_file | out_of_date | diverged | gap
+// Why a checker refused an exception table, a supplement or a pair. It's always safe to ignore
+// `out_of_date`. After `diverged` or `same_cutoff`, the checker may miss revocations until it has a
+// new file. Only a supplement can leave a `gap`, and the device should then ask again from its own
+// count. Only a pair can have an `older_file` or the `same_cutoff`.
+pub type Mismatch = other_file | out_of_date | diverged | gap | older_file | same_cutoff
 
 Mismatch is Shown {
   fn text(self) -> Text {
@@ -40,6 +42,9 @@ Mismatch is Shown {
       :diverged =>
         "the exception table disagrees with the one that the checker has, so a new file is needed"
       :gap => "the supplement starts after changes that the checker doesn't have"
+      :older_file => "the file is older than the one that the checker has"
+      :same_cutoff =>
+        "the file differs from the checker's but has the same cutoff, so a new file is needed"
     }
   }
 }
@@ -95,7 +100,7 @@ pub fn Checker.update(edit self, take later: Exceptions) fails Mismatch {
     later.changes.size < known.size and known.starts_with(later.changes)
   }
 
-  claim if fails mismatch { mismatch != :gap }
+  claim if fails mismatch { mismatch is :other_file | :out_of_date | :diverged }
 
   if later.file_id != @file.id { fail :other_file }
   check_continues(@exceptions.changes, later.changes)
@@ -127,6 +132,7 @@ pub fn Checker.apply(edit self, supplement: Supplement) fails Mismatch {
   // Even if the checksum misses a disagreement, the checker loses nothing that it had.
   claim @exceptions.changes.starts_with(known) and identical(@file, old @file)
   claim if fails { identical(self, old self) }
+  claim if fails mismatch { mismatch is :other_file | :out_of_date | :diverged | :gap }
   claim terminates
 
   start = supplement.start
@@ -137,6 +143,24 @@ pub fn Checker.apply(edit self, supplement: Supplement) fails Mismatch {
 
   overlap = @exceptions.changes.size - start
   @exceptions.record_all(supplement.changes[overlap..])
+}
+
+// Takes a file and its whole table together. A file with a later cutoff replaces all that the
+// checker has. With the checker's own file, this does what `update` would with the table.
+pub fn Checker.take_pair(edit self, bytes: [u8], take its_table: Exceptions)
+    fails Unreadable | Mismatch {
+  file = encoding.read_file(bytes)
+  if its_table.file_id != file.id { fail Mismatch.other_file }
+  if file.cutoff < @file.cutoff { fail Mismatch.older_file }
+
+  if file.cutoff > @file.cutoff {
+    self = Checker { file, exceptions: its_table }
+  } else if file == @file {
+    // Starting afresh would let a pair that arrives late undo a revocation.
+    @update(its_table)
+  } else {
+    fail Mismatch.same_cutoff
+  }
 }
 
 // A table that's older, or was started afresh, could undo a revocation.

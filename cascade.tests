@@ -152,9 +152,11 @@ test "once a register loses a published change, its tables are refused until the
 fn revoke(number: Str) -> Change { Change { number, status: :revoked } }
 fn reinstate(number: Str) -> Change { Change { number, status: :valid } }
 
-// A table for the small file, as a checker would download it.
-fn table_of(changes: [Change]) -> Exceptions {
-  var exceptions = Exceptions.new(small_file())
+fn table_of(changes: [Change]) -> Exceptions { table_for(small_file(), changes) }
+
+// A file's table, as a checker would download it.
+fn table_for(file: [u8], changes: [Change]) -> Exceptions {
+  var exceptions = Exceptions.new(file)
   for change in changes { exceptions.record(change.number, change.status) }
   Exceptions.decode(exceptions.encode())
 }
@@ -407,6 +409,127 @@ test "a supplement isn't taken for a file or a table, nor either of them for a s
   expect Exceptions.decode(download) fails :wrong_kind
   expect Supplement.decode(small_file()) fails :wrong_kind
   expect Supplement.decode(table_of(four_changes).encode()) fails :wrong_kind
+}
+
+// ## Pairs
+
+const february = cutoff + 24h * 31
+const january_changes = [revoke("A-1"), revoke("A-3"), reinstate("A-5")]
+const february_changes = [revoke("A-2")]
+
+// January's file is the small one.
+fn february_file() -> List<u8> { build(["A-2", "A-3", "A-5"], ["A-1", "A-4"], february) }
+
+fn february_checker() -> Checker {
+  var checker = Checker.open(february_file())
+  checker.update(table_for(february_file(), february_changes))
+  checker
+}
+
+// The answers for A-1 to A-4, which were issued in December, A-5 in January and A-6 in February.
+fn answers(checker: Checker) -> List<Answer> {
+  issued = [earlier, earlier, earlier, earlier, later_on, february + 24h]
+  List.filled_by(6, at => checker.check("A-{at + 1}", issued[at]))
+}
+
+test "a pair with a later file replaces the checker's file and table" {
+  its_table = table_for(february_file(), february_changes)
+  var checker = checker_with(january_changes)
+  checker.take_pair(february_file(), its_table)
+  expect checker.cutoff() == february
+  expect checker.exceptions.encode() == its_table.encode()
+  expect answers(checker) == [:revoked, :revoked, :valid, :revoked, :valid, :not_covered]
+  expect checker == february_checker()
+}
+
+test "after a pair, the old file's changes are refused, and the new file's are taken" {
+  var checker = checker_with(january_changes)
+  var changes = table_for(february_file(), february_changes)
+  checker.take_pair(february_file(), changes)
+  expect checker.update(table_of(january_changes)) fails :other_file
+  expect checker.apply(supplement_of(january_changes, 0)) fails :other_file
+
+  changes.record("A-6", :valid)
+  checker.apply(Supplement.decode(changes.supplement_after(1).encode()))
+  expect checker.check("A-6", february + 24h) == :valid
+}
+
+fn reason_for_pair(take checker: Checker, file: [u8], its_table: Exceptions) -> Text? {
+  checker.take_pair(file, its_table) catch refusal { return "{refusal}" }
+  none
+}
+
+test "a pair with an earlier file is refused as older, unless its table is another file's" {
+  var checker = february_checker()
+  expect checker.take_pair(small_file(), table_of(january_changes)) fails Mismatch.older_file
+  expect reason_for_pair(checker, small_file(), table_of(january_changes))
+    == "the file is older than the one that the checker has"
+
+  other_table = table_for(february_file(), february_changes)
+  expect checker.take_pair(small_file(), other_table) fails Mismatch.other_file
+  expect reason_for_pair(checker, small_file(), other_table)
+    == "the exception table was made for another file"
+
+  expect checker.cutoff() == february
+  expect answers(checker) == [:revoked, :revoked, :valid, :revoked, :valid, :not_covered]
+}
+
+test "a later file is refused with another file's table, and first of all if it can't be read" {
+  file = february_file()
+  (old_table, new_table) = (table_of(january_changes), table_for(file, february_changes))
+  var checker = checker_with(january_changes)
+  expect checker.take_pair(file, old_table) fails Mismatch.other_file
+  expect checker.take_pair(file[..file.size - 1], new_table) fails Unreadable.damaged
+  expect checker.take_pair(file[..file.size - 1], old_table) fails Unreadable.damaged
+  expect checker.take_pair(new_table.encode(), new_table) fails Unreadable.wrong_kind
+
+  expect checker.cutoff() == cutoff
+  expect checker.exceptions.encode() == old_table.encode()
+  expect checker.check("A-2", earlier) == :valid
+}
+
+test "a different file is refused with the checker's cutoff, and accepted with any later one" {
+  changes = [reinstate("A-5"), revoke("A-2")]
+  rival = build(["A-2"], ["A-1", "A-3", "A-4"], cutoff)
+  var checker = checker_with(january_changes)
+  expect checker.take_pair(rival, table_for(rival, changes)) fails Mismatch.same_cutoff
+  expect reason_for_pair(checker, rival, table_for(rival, changes))
+    == "the file differs from the checker's but has the same cutoff, so a new file is needed"
+  expect checker.take_pair(rival, table_of(january_changes)) fails Mismatch.other_file
+  expect checker.check("A-2", earlier) == :valid
+
+  later = build(["A-2"], ["A-1", "A-3", "A-4"], cutoff + each(1s, 1us, 24h * 365_000))
+  checker.take_pair(later, table_for(later, changes))
+  expect checker.check("A-2", earlier) == :revoked
+}
+
+test "a pair with the checker's own file brings its table up to date, and can be repeated" {
+  var checker = checker_with(january_changes[..1])
+  for _ in 0..2 {
+    checker.take_pair(small_file(), table_of(january_changes))
+    expect answers(checker) == [:revoked, :valid, :revoked, :revoked, :valid, :not_covered]
+  }
+}
+
+test "a pair with the checker's own file can't undo a revocation by a late or diverged table" {
+  var checker = checker_with(january_changes)
+  late = table_of(january_changes[..each(0, 1, 2)])
+  diverged = table_of([revoke("A-1"), reinstate("A-5"), revoke("A-2"), reinstate("A-6")])
+  expect checker.take_pair(small_file(), late) fails Mismatch.out_of_date
+  expect checker.take_pair(small_file(), diverged) fails Mismatch.diverged
+  expect checker.check("A-3", earlier) == :revoked
+  expect checker == checker_with(january_changes)
+}
+
+test "a checker that has diverged recovers with a later file, even if its table is empty" {
+  var checker = checker_with([revoke("A-1"), reinstate("A-5")])
+  expect checker.update(table_of(january_changes)) fails :diverged
+
+  checker.take_pair(february_file(), table_for(february_file(), []))
+  expect answers(checker) == [:revoked, :valid, :valid, :revoked, :valid, :not_covered]
+
+  checker.update(table_for(february_file(), february_changes))
+  expect checker.check("A-2", earlier) == :revoked
 }
 
 // ## The first format
