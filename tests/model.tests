@@ -7,19 +7,32 @@ import cascade { Answer, Change, Checker, Exceptions, Mismatch, Status, Suppleme
 type Serial = Int where 0 <= it < 6
 type Count = Int where 0 <= it < 6
 type Request = whole_table | supplement_after(Count) | from_own_count
-type Step = set(Serial, Status) | publish | download(u8, Request) | restore(u8) | rebuild
+
+type Step =
+  | set(Serial, Status)
+  | publish
+  | download(u8, Request)
+  | restore(u8)
+  | rebuild  // The device opens the new file at once.
+  | publish_later_file
+  | publish_file_with_same_cutoff
+  | download_pair(u8, u8?)  // With a second age, the table is fetched at another time.
 
 type Permit { issued: Moment, status: Status }
 
-// A table, and the register as it stood when the table was published.
-type Published { bytes: List<u8>, build: Int, history: List<Change>, register: Map<Text, Permit> }
+type File { bytes: List<u8>, cutoff: Moment }
 
-fn file_for(register: Map<Text, Permit>, cutoff: Moment) -> List<u8> {
-  cascade.build(
+// A table, and the register as it stood when the table was published.
+type Published { bytes: List<u8>, file: File, history: List<Change>, register: Map<Text, Permit> }
+
+fn file_for(register: Map<Text, Permit>, cutoff: Moment) -> File {
+  bytes = cascade.build(
     register.filter((_, permit) => permit.status == :valid).keys(),
     register.filter((_, permit) => permit.status == :revoked).keys(),
     cutoff,
   )
+
+  File { bytes, cutoff }
 }
 
 fn expected_answer(known: Map<Text, Permit>, number: Str) -> Answer {
@@ -52,6 +65,24 @@ fn expected_refusal(known: [Change], sent: [Change], request: Request) -> Mismat
 
   if sent.first_items(known.size) == known { return none }
   if known.first_items(sent.size) == sent { :out_of_date } else { :diverged }
+}
+
+fn fetch_pair(edit checker: Checker, file: File, sent: Published) -> Mismatch? {
+  checker.take_pair(file.bytes, Exceptions.decode(sent.bytes)) catch Mismatch(mismatch) {
+    return mismatch
+  }
+
+  none
+}
+
+fn expected_pair_refusal(known: Published, file: File, sent: Published) -> Mismatch? {
+  if sent.file != file { return :other_file }
+  if file == known.file {
+    return expected_refusal(known.history, sent.history, :whole_table)
+  }
+
+  if file.cutoff == known.file.cutoff { return :same_cutoff }
+  if file.cutoff < known.file.cutoff { :older_file } else { none }
 }
 
 test "a checker shows the register as of its newest download" (steps: List<Step>) { play(steps) }
@@ -91,63 +122,102 @@ test "every supplement of a short table is judged rightly by every checker of an
   }
 }
 
+// Generated histories seldom repeat a file, so this tries every order of a few pairs.
+test "pairs are judged rightly however they're lost, repeated or reordered" {
+  first: List<Step> = [:set(0, :valid), :set(1, :valid), :publish_later_file]
+  next: Step = each(:publish, :publish_later_file, :publish_file_with_same_cutoff)
+  restored: List<Step> = each([], [:restore(1)])
+  published = first + [:set(0, :revoked), :publish] + restored + [:set(1, :revoked), next]
+  play(published + List.filled_by(4, _ => Step.download_pair(u8(each(0..3)), none)))
+}
+
+// One of the last three tables that were published.
+fn recent(published: [Published], age: u8) -> read Published? {
+  published.get(published.size - 1 - age % 3)
+}
+
+type Register {
+  file: File,
+  changes: Exceptions,
+  history: List<Change> = [],  // What has been recorded since the cutoff
+  permits: Map<Text, Permit>,
+}
+
+fn Register.new(take permits: Map<Text, Permit>, cutoff: Moment) -> Register {
+  file = file_for(permits, cutoff)
+  Register { changes: Exceptions.new(file.bytes), file, permits }
+}
+
+fn Register.publish(self) -> Published {
+  Published { bytes: @changes.encode(), file: @file, history: @history, register: @permits }
+}
+
 fn play(steps: [Step]) {
-  var now = Moment.epoch(), register = Map<Text, Permit>()
-  var file = file_for(register, now), changes = Exceptions.new(file), checker = Checker.open(file)
-  var published = List<Published>(), build = 0
-  var history = List<Change>()  // What has been recorded since the last build
-  var known = Map<Text, Permit>(), known_history = List<Change>()
+  var register = Register.new(Map(), Moment.epoch()), published = List<Published>()
+  var checker = Checker.open(register.file.bytes), known = register.publish()
 
   for step in steps {
+    // Each permit is issued exactly at the cutoff.
+    now = register.file.cutoff
     match step {
       :set(serial, status) => {
         number = "P{serial}"
-        if history.last_where(change => change.number == number)?.status != status {
-          history.push(Change { number, status })
+        if register.history.last_where(change => change.number == number)?.status != status {
+          register.history.push(Change { number, status })
         }
 
-        register.get_or_insert(number, Permit { issued: now, status }).status = status
-        changes.record(number, status)
+        register.permits.get_or_insert(number, Permit { issued: now, status }).status = status
+        register.changes.record(number, status)
       }
-      :publish => published.push(Published { bytes: changes.encode(), build, history, register })
+      :publish => published.push(register.publish())
       :download(age, request) => {
-        sent = published.get(published.size - 1 - age % 3) else continue
+        sent = recent(published, age) else continue
         refusal = fetch(edit checker, sent.bytes, request)
-        if sent.build != build {
+        if sent.file != known.file {
           expect refusal == :other_file
         } else {
-          expect refusal == expected_refusal(known_history, sent.history, request)
+          expect refusal == expected_refusal(known.history, sent.history, request)
         }
 
-        if refusal is none {
-          expect checker.exceptions.encode() == sent.bytes
-          (known, known_history) = (sent.register, sent.history)
-        }
-
-        expect checker.exceptions.changes == known_history
+        if refusal is none { known = sent }
       }
       :restore(age) => {
-        backup = published.get(published.size - 1 - age % 3) else continue
-        if backup.build != build { continue }
-        changes = Exceptions.decode(backup.bytes)
-        (register, history) = (backup.register, backup.history)
+        backup = recent(published, age) else continue
+        if backup.file != register.file { continue }
+        register.changes = Exceptions.decode(backup.bytes)
+        (register.permits, register.history) = (backup.register, backup.history)
       }
       :rebuild => {
-        // The next permit is then issued exactly at the cutoff.
-        now += 1us
-        file = file_for(register, now)
-        changes = Exceptions.new(file)
-        checker = Checker.open(file)
-        history.clear()
-        build += 1
-        (known, known_history) = (register, history)
+        register = Register.new(register.permits, now + 1us)
+        checker = Checker.open(register.file.bytes)
+        known = register.publish()
+      }
+      :publish_later_file => {
+        register = Register.new(register.permits, now + 1us)
+        published.push(register.publish())
+      }
+      :publish_file_with_same_cutoff => {
+        register = Register { ..Register.new(register.permits, now), history: register.history }
+        for change in register.history { register.changes.record(change.number, change.status) }
+        published.push(register.publish())
+      }
+      :download_pair(file_age, table_age) => {
+        file = (recent(published, file_age) else continue).file
+        sent = recent(published, table_age else file_age) else continue
+        refusal = fetch_pair(edit checker, file, sent)
+        expect refusal == expected_pair_refusal(known, file, sent)
+        if refusal is none { known = sent }
       }
     }
 
+    expect checker.cutoff() == known.file.cutoff
+    expect checker.exceptions.encode() == known.bytes
+    expect checker.exceptions.changes == known.history
+
     // After a restore, the checker may know of a permit that the register has lost.
-    for permits in [register, known] {
+    for permits in [register.permits, known.register] {
       for number, permit in permits {
-        expect checker.check(number, permit.issued) == expected_answer(known, number)
+        expect checker.check(number, permit.issued) == expected_answer(known.register, number)
       }
     }
   }
