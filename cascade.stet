@@ -149,6 +149,31 @@ pub fn Checker.apply(edit self, supplement: Supplement) fails Mismatch {
 // checker has. With the checker's own file, this does what `update` would with the table.
 pub fn Checker.take_pair(edit self, bytes: [u8], take its_table: Exceptions)
     fails Unreadable | Mismatch {
+  spec known = old @exceptions.changes
+
+  claim if Checker.open(bytes) fails unreadable { fails Unreadable(same) and same == unreadable }
+  claim if Checker.open(bytes) returns opened {
+    if its_table.file_id != envelope.checksum_of(bytes) {
+      fails Mismatch.other_file
+    } else if opened.cutoff() < (old self).cutoff() {
+      fails Mismatch.older_file
+    } else if opened.cutoff() == (old self).cutoff() and opened.file != old @file {
+      fails Mismatch.same_cutoff
+    } else if opened.cutoff() > (old self).cutoff() or its_table.changes.starts_with(known) {
+      succeeds and @file == opened.file and identical(@exceptions, its_table)
+    } else if known.starts_with(its_table.changes) {
+      fails Mismatch.out_of_date
+    } else {
+      fails Mismatch.diverged
+    }
+  }
+
+  // The cutoff never moves back, and until it moves on, the checker loses nothing that it had.
+  claim @cutoff() > (old self).cutoff()
+    or (identical(@file, old @file) and @exceptions.changes.starts_with(known))
+  claim if fails { identical(self, old self) }
+  claim terminates
+
   file = encoding.read_file(bytes)
   if its_table.file_id != file.id { fail Mismatch.other_file }
   if file.cutoff < @file.cutoff { fail Mismatch.older_file }
