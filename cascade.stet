@@ -157,9 +157,11 @@ pub fn Checker.take_pair(edit self, bytes: [u8], take its_table: Exceptions)
       fails Mismatch.other_file
     } else if opened.cutoff() < (old self).cutoff() {
       fails Mismatch.older_file
-    } else if opened.cutoff() == (old self).cutoff() and opened.file != old @file {
+    } else if opened.cutoff() > (old self).cutoff() {
+      succeeds and identical(@file, opened.file) and identical(@exceptions, its_table)
+    } else if opened.file != old @file {
       fails Mismatch.same_cutoff
-    } else if opened.cutoff() > (old self).cutoff() or its_table.changes.starts_with(known) {
+    } else if its_table.changes.starts_with(known) {
       succeeds and @file == opened.file and identical(@exceptions, its_table)
     } else if known.starts_with(its_table.changes) {
       fails Mismatch.out_of_date

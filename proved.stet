@@ -168,6 +168,80 @@ pub fn download_for_other_file(file: [u8], other_file: [u8], history: [Change]) 
   checker.update(Exceptions.decode(published(other_file, history)))
 }
 
+// A checker that has accepted a pair can't be told from a new one that was given the same file and
+// table, whatever it had before. So it never answers from one file with another file's table.
+pub fn pair_acts_as_a_new_checker(
+  edit checker: Checker,
+  file: [u8],
+  its_table: Exceptions,
+  number: Str,
+  issued: Moment,
+) -> Bool {
+  claim if succeeds { result }
+
+  checker.take_pair(file, its_table)
+  var fresh = Checker.open(file) catch _ { return false }
+  fresh.update(its_table) catch _ { return false }
+  checker == fresh and checker.check(number, issued) == fresh.check(number, issued)
+}
+
+// The register builds a file, makes the changes in `history`, and publishes the two as a pair. Any
+// checker with an earlier cutoff accepts that, and then answers from it alone.
+pub fn answer_after_pair(
+  edit checker: Checker,
+  valid: [Str],
+  revoked: [Str],
+  cutoff: Moment,
+  history: [Change],
+  number: Str,
+  issued: Moment,
+) -> Answer {
+  require checker.cutoff() < cutoff
+  spec changed_to = last_status(history, number)
+
+  claim fails == valid.any(each => revoked.has(each))
+  claim if succeeds and changed_to == :valid { result == :valid }
+  claim if succeeds and changed_to == :revoked { result == :revoked }
+  claim if succeeds and changed_to is none {
+    if issued >= cutoff {
+      result == :not_covered
+    } else {
+      (if valid.has(number) { result == :valid })
+        and (if revoked.has(number) { result == :revoked })
+    }
+  }
+
+  file = build(valid, revoked, cutoff)
+  proof if issued < cutoff {
+    known_permits_get_the_right_answer(valid, revoked, cutoff, issued)
+  }
+
+  checker.take_pair(file, Exceptions.decode(published(file, history)))
+  checker.check(number, issued)
+}
+
+pub data Pair { file: List<u8>, its_table: Exceptions }
+
+// A device hands its checker any pairs in any order, and ignores the failures. Its cutoff doesn't
+// move back, and is at least that of every file that came whole and with its own table.
+pub fn take_pairs(edit checker: Checker, pairs: [Pair]) {
+  claim checker.cutoff() >= (old checker).cutoff()
+  claim every pair in pairs { has_reached(checker, pair) }
+
+  for at, pair in pairs {
+    invariant checker.cutoff() >= (old checker).cutoff()
+    invariant every earlier in pairs[..at] { has_reached(checker, earlier) }
+
+    checker.take_pair(pair.file, pair.its_table) catch _ {}
+  }
+}
+
+spec fn has_reached(checker: Checker, pair: Pair) -> Bool {
+  if Checker.open(pair.file) returns opened {
+    if pair.its_table.file_id == checksum_of(pair.file) { checker.cutoff() >= opened.cutoff() }
+  }
+}
+
 // The table that the register publishes once it has made these changes.
 fn published(file: [u8], history: [Change]) -> List<u8> {
   claim if Checker.open(file) succeeds { succeeds }
