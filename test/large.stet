@@ -82,6 +82,48 @@ fn try_recall(register: Register) {
   }
 }
 
+fn pair_refusal(edit checker: Checker, file: [u8], take changes: Exceptions) -> cascade.Mismatch? {
+  checker.take_pair(file, changes) catch cascade.Mismatch(mismatch) { return mismatch }
+  none
+}
+
+// In next month's file every permit has the opposite status, and its table revokes a fifth of the
+// valid ones. So anything that was left of the old pair would show.
+fn try_pairs(register: Register) {
+  (valid, revoked) = (register.revoked[..], register.valid[..])
+  old_file = cascade.build(revoked, valid, cutoff)
+  new_file = cascade.build(valid, revoked, cutoff + 24h * 31)
+  recall_size = valid.size / 5
+
+  var old_changes = Exceptions.new(old_file), new_changes = Exceptions.new(new_file)
+  for number in revoked[..recall_size] { old_changes.record(number, :valid) }
+  for number in valid[..recall_size] { new_changes.record(number, :revoked) }
+  download = new_changes.encode()
+
+  var checker = Checker.open(old_file)
+  checker.update(old_changes)
+  for pair in ["a later pair", "the same pair again"] {
+    arrived = Exceptions.decode(download)
+    start = Clock.monotonic()
+    checker.take_pair(new_file, arrived)
+    Console.print(
+      "{pair}, of {new_file.size.with_commas()} bytes and {recall_size.with_commas()} exceptions: "
+        + "taken in {(Clock.monotonic() - start).ms()} ms"
+    )
+  }
+
+  if pair_refusal(edit checker, old_file, old_changes) != :older_file
+      or pair_refusal(edit checker, new_file, Exceptions.new(new_file)) != :out_of_date {
+    panic("a late pair wasn't refused as that")
+  }
+
+  if revoked.any(number => checker.check(number, issued) != :revoked)
+      or valid[..recall_size].any(number => checker.check(number, issued) != :revoked)
+      or valid[recall_size..].any(number => checker.check(number, issued) != :valid) {
+    panic("a permit got the wrong answer after a pair")
+  }
+}
+
 // The revoked list is given so many times over that it's longer than the valid one.
 fn try_repeats(register: Register) {
   repeated = register.revoked.repeat(100)
@@ -123,6 +165,7 @@ fn main() {
   }
 
   try_recall(register_of(numbers, 10))
+  try_pairs(register_of(numbers, 500))
   try_repeats(register_of(numbers, 10))
   try_hard_numbers(register_of(numbers, 500))
 }
