@@ -1,5 +1,5 @@
-// A register publishes a file, an exception table and a supplement, and an inspector checks permits
-// with them.
+// A register publishes a file, an exception table, a supplement and then next month's pair, and an
+// inspector checks permits with them.
 
 import cascade { Checker, Exceptions, Supplement }
 
@@ -47,5 +47,21 @@ fn main() {
 
   checker.apply(Supplement.decode(supplement))
   Console.print("And with a supplement of {supplement.size} bytes:")
+  show(checker, "PERMIT-10001", this_year)
+
+  // Next month, the register brings its lists up to date, and publishes a new file with its table.
+  valid.retain(number => number != "PERMIT-42")
+  revoked.retain(number => number != "PERMIT-700")
+  valid.push("PERMIT-700")
+  revoked.append(["PERMIT-42", "PERMIT-10001"])
+  next_file = cascade.build(valid, revoked, cutoff + 24h * 31)
+
+  var next_changes = Exceptions.new(next_file)
+  next_changes.record("PERMIT-10001", :valid)
+
+  checker.take_pair(next_file, Exceptions.decode(next_changes.encode()))
+  Console.print("With next month's file and its table:")
+  show(checker, "PERMIT-42", last_year)
+  show(checker, "PERMIT-700", last_year)
   show(checker, "PERMIT-10001", this_year)
 }

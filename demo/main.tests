@@ -1,6 +1,6 @@
 import system { FakeLog, FakeStdout }
 
-test "the exceptions change all three answers, and a supplement changes one again" {
+test "the exceptions change all three answers, and a supplement and a pair each change one again" {
   var stdout = FakeStdout.new()
   code = with Console = edit stdout, Log = FakeLog.new() { main() }
   expect code == 0
@@ -15,6 +15,10 @@ test "the exceptions change all three answers, and a supplement changes one agai
       PERMIT-10001 is valid
     And with a supplement of 45 bytes:
       PERMIT-10001 is revoked
+    With next month's file and its table:
+      PERMIT-42 is revoked
+      PERMIT-700 is valid
+      PERMIT-10001 is valid
 
     """
 }
