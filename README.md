@@ -35,6 +35,7 @@ demo/main.stet is a longer example.
 | `checker.check(number, issued)` | Returns `:valid`, `:revoked` or `:not_covered`. |
 | `checker.update(exceptions)` | Takes a later table. It fails with `Mismatch` if the table is for another file, is out of date or has diverged, as described below. |
 | `checker.apply(supplement)` | Takes the end of a later table. It fails as `update` would with the whole table, or with `Mismatch.gap`. |
+| `checker.take_pair(file, exceptions)` | Takes a file and its whole table in one step. It fails with `Unreadable` or `Mismatch`, as described below. |
 | `checker.cutoff()`, `checker.exceptions` | Say what the checker knows. |
 | `Exceptions.new(file)` | Starts an empty table for a file. |
 | `exceptions.record(number, status)` | Revokes, reinstates or adds a permit. `status(number)` and `changes` read it back. |
@@ -79,14 +80,51 @@ A refused supplement changes nothing. What a checker can tell from a supplement 
 - **A gap hides a divergence** until the device asks again.
 - **A disagreement before the start may be missed by accident,** since a supplement carries only a checksum of those changes. That happens no more often than a 64-bit checksum misses damage, about once in 2^64 times.
 
+## Moving to a new file
+The register publishes each file together with its table, as a *pair*. **A device hands `take_pair` whatever pair it downloads,** in place of comparing cutoffs and switching checkers by hand. It needs `Checker.open` only to start.
+
+```stet
+import permits/cascade { Checker, Exceptions }
+
+fn main() {
+  january = Moment.from_seconds(1_798_761_600)
+  var checker = Checker.open(cascade.build(["A-1", "A-2", "A-3"], ["A-4"], january))
+
+  // The register builds February's file, and brings its table up to date before publishing them.
+  file = cascade.build(["A-2", "A-3"], ["A-1", "A-4"], january + 24h * 31)
+  var changes = Exceptions.new(file)
+  changes.record("A-2", :revoked)
+  download = changes.encode()
+
+  // A pair that arrives late is ignored.
+  checker.take_pair(file, Exceptions.decode(download)) catch :older_file | :out_of_date { return }
+
+  // The pair was accepted, so the device saves its file and its table together.
+  Console.print(checker.check("A-1", january - 24h).name)  // revoked
+  Console.print(checker.check("A-2", january - 24h).name)  // revoked
+}
+```
+A checker goes by the first row that fits. A refused pair changes nothing.
+
+| The pair has | The checker | What the device does |
+|-|-|-|
+| A file that can't be read | Fails with `Unreadable`, as `Checker.open` would. | Downloads the pair again. |
+| A table that wasn't made for that file | Fails with `:other_file`. | Downloads both again. |
+| A file with an earlier cutoff than the checker's | Fails with `:older_file`. | Ignores the pair, and keeps what it has. |
+| A different file with the checker's cutoff | Fails with `:same_cutoff`, since the two can't be put in order. | Keeps what it has, warns its inspector that revocations may be missed, and tells the register, which has to build a new file with a later cutoff. |
+| The checker's own file | Does what `update` would with the table. So it fails with `:out_of_date` or `:diverged` unless the table continues its own, and a late pair can't undo a revocation. | Saves the table, or treats the failure as in the next section. |
+| A file with a later cutoff | Drops what it had, and is then just like a newly opened checker of that file that has taken that table. | Saves the file and the table. |
+
+**A checker can't tell whether a later file and its table hold every change that it had, so the register must bring them up to date before publishing.** A revocation that they lack is undone, until a later table has it. From then on, the register should record only in the new table.
+
 ## When a table is refused
-A checker accepts a table for its file that begins with all of its own changes, in their order. Two changes are the same if they have the same number and status. A refused table changes nothing, so a later one that does continue the checker's is still accepted.
+`update` accepts a table for the checker's file that begins with all of the checker's changes, in their order. Two changes are the same if they have the same number and status. A refused table changes nothing, so a later one that does continue the checker's is still accepted.
 
 | Failure | The table | What the device does | What the register does |
 |-|-|-|-|
-| `:other_file` | Was made for another file, whatever it holds. | Fetches the current file and its table, and switches to them if the cutoff is later. Otherwise it keeps what it has. | Publishes each file together with its table. |
+| `:other_file` | Was made for another file, whatever it holds. | Fetches the current file and its table, and gives them to `take_pair`. | Publishes each file together with its table. |
 | `:out_of_date` | Has just the first few of the checker's changes, or none. | Ignores it, since it holds nothing that the checker lacks. | Nothing, unless it has lost a change. |
-| `:diverged` | Is any other, whether it's shorter than the checker's, as long or longer. | Warns its inspector that revocations may be missed, and gets a new file. It keeps its table until then, since reopening the old file to take the refused one could undo a revocation. | Puts the lost changes back in its lists, and builds a new file with a later cutoff and a new table. |
+| `:diverged` | Is any other, whether it's shorter than the checker's, as long or longer. | Warns its inspector that revocations may be missed, and gets a new file for `take_pair`. It keeps its table until then, since reopening the old file to take the refused one could undo a revocation. | Puts the lost changes back in its lists, and builds a new file with a later cutoff and a new table. |
 
 Tables diverge when the register loses a change that it has published, as by going back to a backup, and then records a different one. What a checker can tell has two limits:
 - **It can't tell which of two diverged tables is the register's current one.** A checker that's up to date also gets `:diverged` if a table with the lost change arrives late.
@@ -99,7 +137,7 @@ Tables diverge when the register loses a change that it has published, as by goi
 - **Keep one table for each file,** and record in it every change since the cutoff, including those made during the build. That includes permits issued since the cutoff, even if they're in the lists: until an exception names one, it's not covered, whether it's valid or revoked.
 - **Save each table before you publish it or a supplement of it,** and decode the last one to carry on after a restart. If you lose a published change, build a new file with a later cutoff, since checkers that have the change will refuse your later tables.
 - **Give each build a later cutoff than the last.** There's no build number, so two builds that give the same bytes are one file, with one table. Keep recording in that table, since an empty one would let an old table undo a revocation on a freshly opened checker.
-- **Have a device save a table only after `update` accepts it,** and give it to `update` again after a restart. Once `apply` accepts a supplement, the table to save is `checker.exceptions`. Before it switches to a new file, it should compare cutoffs and get that file's table too.
+- **Have a device save a table only after `update` accepts it,** and give it to `update` again after a restart. Once `apply` accepts a supplement, the table to save is `checker.exceptions`. Once `take_pair` accepts a pair, save its file and its table in one step, so that a restart finds both or neither.
 - **Sign the downloads, or send them over a trusted channel.** Their checksum only catches accidents.
 
 ## Size and speed
@@ -116,6 +154,8 @@ An exception takes its number's length and about two bytes more. A supplement ta
 
 The time to make or take a supplement grows with the supplement, and not with the table. With a million changes in the table, test/supplements.stet records one more, sends it and takes it in about 2 µs. That's an average, since a table that outgrows its memory has to move now and then. Saving a table still writes all of it.
 
+A pair with a file of 2.7 MB and a million changes is taken in 30 to 60 ms, once its table has been decoded.
+
 The formats are described at the top of envelope.stet, encoding.stet, exceptions.stet, supplement.stet and bloom.stet.
 
 ## What's proved
@@ -126,19 +166,24 @@ The rules that span several calls are in proved.stet, which makes the same calls
 - A checker has the cutoff that `build` was given. A permit is reported as not covered exactly when it has no exception and was issued at that cutoff or later.
 - **The last change recorded for a permit decides its answer,** whatever the filters say and whenever it was issued, from `record`, through `encode`, `decode` and `update`, to `check`. Permits with no change keep the file's answer. A table is decoded with the same changes that it was encoded with.
 - As long as the register keeps recording in one table, a checker answers as of the newest table or supplement that has arrived without leaving a gap, however they're lost, repeated or reordered. So a late one never undoes a revocation, and the checker is never told that it has diverged.
-- A checker accepts a table exactly when it has the file's checksum and begins with all the changes that the checker already has. A refused table changes nothing.
-- **A table that's refused as out of date holds no change that the checker lacks:** it's just the first few of the checker's. A table fails with `:other_file` exactly when it has another checksum, and with `:diverged` exactly when it has the file's and, at some position, a different change from the checker's.
+- `update` accepts a table exactly when it has the file's checksum and begins with all the changes that the checker already has. A refused table changes nothing.
+- **A table that's refused as out of date holds no change that the checker lacks:** it's just the first few of the checker's. `update` fails with `:other_file` exactly when it has another checksum, and with `:diverged` exactly when it has the file's and, at some position, a different change from the checker's.
 - **A supplement that leaves no gap does just what its whole table would,** from `supplement_after`, through its bytes, to `apply`, unless the checksum misses a disagreement before its start. Both fail in the same way or neither does, and the checker's table then encodes to the same bytes. Even if the checksum does miss one, the checker loses no change that it had.
 - A supplement fails with `:other_file` exactly when it has another file's checksum, and otherwise with `:gap` exactly when its start is greater than the checker's count. A refused one changes nothing, and a whole table never fails with `:gap`.
 - **A device that asks with its own count never gets a gap.** If the table that answers is for its file and continues its own, it ends up with all of that table.
 - A supplement holds just the table's changes after its start, and takes at most 64 bytes more than they take in a table.
+- A pair is accepted or refused just as "Moving to a new file" says, in that order. A refused pair changes nothing.
+- **A checker's cutoff never moves back,** however pairs are lost, repeated or reordered, and it reaches that of every readable file that came with its own table. Until it moves on, the checker keeps its file and every change that it had.
+- **A checker never answers from one file with another file's table:** its table always has its file's checksum. After a pair is accepted, it equals a newly opened checker of that file that has taken that table, and gives the same answers.
+- Any checker with an earlier cutoff accepts a pair that the register has built, and then gives the answers of that pair's lists and changes, whatever it had before.
 - A file, a table or a supplement is refused if any one of its bytes has changed.
-- Building a file always comes to an end, and so do opening one, decoding a table or a supplement, taking a supplement and checking a permit. A check doesn't allocate.
+- Building a file always comes to an end, and so do opening one, decoding a table or a supplement, taking a supplement or a pair, and checking a permit. A check doesn't allocate.
 - No input makes the package panic, short of running out of memory, or of asking for a supplement after a negative count.
 
 ### Where the proofs stop
 - They take your lists and times as given, and say nothing about the answer for an unlisted number with an early time and no exception.
-- They're about one `Checker`, from when it's opened. Saving its table across a restart is up to you, and so is never going back to an older file.
+- They're about one `Checker`, from when it's opened. Saving its file and its table across a restart is up to you.
+- They don't say that a later file and its table hold every change that the checker had. That's up to the register.
 - A checker is only proved to reach the newest table if each table continues the one before, as it does when you keep recording in one `Exceptions`.
 - A file is known by its 64-bit checksum. If two files had the same one, each would accept the other's tables.
 - How often the checksum misses a disagreement before a supplement's start isn't proved. It's the same CRC-64 as the downloads have.
@@ -153,4 +198,4 @@ The rules that span several calls are in proved.stet, which makes the same calls
 - **The time to make and take a supplement,** on a table of a million changes.
 - That the checksum in a supplement tells different changes apart, on short tables and on a large one that differs in its first change. A constant checksum would pass the proofs.
 - The text that each failure is shown as.
-- Histories in which the file is rebuilt or the register goes back to a backup, against a model.
+- Whole histories in which the file is rebuilt, pairs are mixed with tables and supplements, or the register goes back to a backup, against a model.
