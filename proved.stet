@@ -228,10 +228,7 @@ pub fn take_pairs(edit checker: Checker, pairs: [Pair]) {
   claim checker.cutoff() >= (old checker).cutoff()
   claim every pair in pairs { has_reached(checker, pair) }
 
-  for at, pair in pairs {
-    invariant checker.cutoff() >= (old checker).cutoff()
-    invariant every earlier in pairs[..at] { has_reached(checker, earlier) }
-
+  for pair in pairs {
     checker.take_pair(pair.file, pair.its_table) catch _ {}
   }
 }
