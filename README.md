@@ -84,7 +84,7 @@ A refused supplement changes nothing. What a checker can tell from a supplement 
 The register publishes each file together with its table, as a *pair*. **A device hands `take_pair` whatever pair it downloads,** in place of comparing cutoffs and switching checkers by hand. It needs `Checker.open` only to start.
 
 ```stet
-import permits/cascade { Checker, Exceptions }
+import permits/cascade { Checker, Exceptions, Mismatch }
 
 fn main() {
   january = Moment.from_seconds(1_798_761_600)
@@ -97,7 +97,8 @@ fn main() {
   download = changes.encode()
 
   // A pair that arrives late is ignored.
-  checker.take_pair(file, Exceptions.decode(download)) catch :older_file | :out_of_date { return }
+  arrived = Exceptions.decode(download)
+  checker.take_pair(file, arrived) catch Mismatch.older_file | Mismatch.out_of_date { return }
 
   // The pair was accepted, so the device saves its file and its table together.
   Console.print(checker.check("A-1", january - 24h).name)  // revoked
