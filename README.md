@@ -161,33 +161,45 @@ The formats are described at the top of envelope.stet, encoding.stet, exceptions
 
 ## What's proved
 The rules that span several calls are in proved.stet, which makes the same calls that you would.
-- **Every permit in either list gets the right answer,** from `build`, through the file's bytes and `Checker.open`, to a `check` with a time before the cutoff. That includes repeated numbers and those with equal hashes. A file that `build` returns can always be opened.
-- `build` fails exactly when a number is in both lists, and names such a number.
+
+### Files
+- **Every permit in either list gets the right answer,** if it was issued before the cutoff and has no exception. That's proved from `build`, through the file's bytes, to `check`, and includes repeated numbers and those with equal hashes.
+- A permit is reported as not covered exactly when it has no exception and was issued at the cutoff or later.
+- `build` fails exactly when a number is in both lists, and names such a number. Otherwise its file can be opened, and has the cutoff that it was given.
 - The filters start from the group that has fewer different numbers, however long its list is.
-- A checker has the cutoff that `build` was given. A permit is reported as not covered exactly when it has no exception and was issued at that cutoff or later.
-- **The last change recorded for a permit decides its answer,** whatever the filters say and whenever it was issued, from `record`, through `encode`, `decode` and `update`, to `check`. Permits with no change keep the file's answer. A table is decoded with the same changes that it was encoded with.
-- As long as the register keeps recording in one table, a checker answers as of the newest table or supplement that has arrived without leaving a gap, however they're lost, repeated or reordered. So a late one never undoes a revocation, and the checker is never told that it has diverged.
-- `update` accepts a table exactly when it has the file's checksum and begins with all the changes that the checker already has. A refused table changes nothing.
-- **A table that's refused as out of date holds no change that the checker lacks:** it's just the first few of the checker's. `update` fails with `:other_file` exactly when it has another checksum, and with `:diverged` exactly when it has the file's and, at some position, a different change from the checker's.
-- **A supplement that leaves no gap does just what its whole table would,** from `supplement_after`, through its bytes, to `apply`, unless the checksum misses a disagreement before its start. Both fail in the same way or neither does, and the checker's table then encodes to the same bytes. Even if the checksum does miss one, the checker loses no change that it had.
-- A supplement fails with `:other_file` exactly when it has another file's checksum, and otherwise with `:gap` exactly when its start is greater than the checker's count. A refused one changes nothing, and a whole table never fails with `:gap`.
-- **A device that asks with its own count never gets a gap.** If the table that answers is for its file and continues its own, it ends up with all of that table.
+
+### Tables
+- **Once a checker has accepted a table, a permit's last change in it decides the answer,** whatever the filters say and whenever the permit was issued. Other permits keep the file's answer. That's proved from `record`, through the table's bytes, to `check`.
+- `update` accepts a table exactly when it's for the checker's file and begins with all of the checker's changes. Any other gets the failure that "When a table is refused" gives it.
+- **A table that's refused as out of date holds no change that the checker lacks.**
+
+### Supplements
 - A supplement holds just the table's changes after its start, and takes at most 64 bytes more than they take in a table.
-- A pair is accepted or refused just as "Moving to a new file" says, in that order. A refused pair changes nothing.
-- **A checker's cutoff never moves back,** however pairs are lost, repeated or reordered, and it reaches that of every readable file that came with its own table. Until it moves on, the checker keeps its file and every change that it had.
-- **A checker never answers from one file with another file's table:** its table always has its file's checksum. After a pair is accepted, it equals a newly opened checker of that file that has taken that table, and gives the same answers.
-- Any checker with an earlier cutoff accepts a pair that the register has built, and then gives the answers of that pair's lists and changes, whatever it had before.
+- One for another file fails with `:other_file`. Otherwise it fails with `:gap` exactly when it starts after more changes than the checker has. A whole table never leaves a gap.
+- **A supplement that leaves no gap does just what its whole table would,** unless its checksum misses a disagreement before its start. Even then, the checker loses no change that it had.
+- **A device that asks with its own count never gets a gap.** If the register's table is for the same file and begins with the device's changes, the device ends up with all of it.
+- **As long as the register keeps recording in one table, a late download never undoes a revocation.** However tables and supplements are lost, repeated or reordered, the checker answers as of the newest that arrived without a gap, and is never told that it has diverged.
+
+### Pairs
+- A pair is accepted or refused just as "Moving to a new file" says, in that order.
+- **A checker's cutoff never moves back,** however pairs are lost, repeated or reordered. Until it moves on, the checker keeps its file and every change that it had.
+- A checker accepts any later file that the register has built, if it comes with its own table. It then answers from that pair's lists and changes, whatever it had before.
+- **A checker never answers from one file with another file's table.** After any accepted pair, it's just like a newly opened checker of that file that has taken that table.
+
+### Bad input
+- A refused table, supplement or pair changes nothing.
 - A file, a table or a supplement is refused if any one of its bytes has changed.
+- No input makes the package panic, short of running out of memory, or of asking for a supplement after a negative count. So test a count that a device sends you.
 - Building a file always comes to an end, and so do opening one, decoding a table or a supplement, taking a supplement or a pair, and checking a permit. A check doesn't allocate.
-- No input makes the package panic, short of running out of memory, or of asking for a supplement after a negative count.
 
 ### Where the proofs stop
-- They take your lists and times as given, and say nothing about the answer for an unlisted number with an early time and no exception.
-- They're about one `Checker`, from when it's opened. Saving its file and its table across a restart is up to you.
+- They take your lists and times as given. An unlisted number with a time before the cutoff and no exception may get either status.
+- **They don't say that a cutoff is right.** A checker accepts one that's years in the future, and then refuses every correct pair as `:older_file`. So check each cutoff before you publish its file.
 - They don't say that a later file and its table hold every change that the checker had. That's up to the register.
-- A checker is only proved to reach the newest table if each table continues the one before, as it does when you keep recording in one `Exceptions`.
-- A file is known by its 64-bit checksum. If two files had the same one, each would accept the other's tables.
-- How often the checksum misses a disagreement before a supplement's start isn't proved. It's the same CRC-64 as the downloads have.
+- They don't say that a checker catches up with a register that has lost a change, or that it notices. The register's tables may just fail as out of date, while the two give a permit different statuses.
+- They're about one `Checker`, from when it's opened. Saving its file and its table across a restart is up to you.
+- A table or a supplement is "for" a file if it has that file's 64-bit checksum. If two files had the same one, each would accept the other's tables.
+- How often a supplement's checksum misses a disagreement isn't proved. It's the same CRC-64 as the downloads have.
 - The register and the checker are taken to run the same version of this package.
 - They assume the claims of Stet's std, cursor and xxh, which are proved separately, and that work on several cores gives a plain loop's result.
 
