@@ -532,6 +532,29 @@ test "a checker that has diverged recovers with a later file, even if its table 
   expect checker.check("A-2", earlier) == :revoked
 }
 
+// ## Cutoffs in the future
+
+const year_2037 = Moment.from_seconds(2_114_380_800)
+
+// January's lists, with the year of their cutoff mistyped.
+fn mistyped_file() -> List<u8> { build(["A-1", "A-2", "A-3"], ["A-4"], year_2037) }
+
+// February's file, if nothing was issued in January.
+fn quiet_file() -> List<u8> { build(["A-2", "A-3"], ["A-1", "A-4"], february) }
+
+fn quiet_table() -> Exceptions { table_for(quiet_file(), february_changes) }
+
+test "a pair with a mistyped cutoff doesn't shut out the next one" {
+  var checker = checker_with([revoke("A-1")])
+  checker.take_pair(mistyped_file(), table_for(mistyped_file(), [])) catch _ {}
+  expect checker.cutoff() == cutoff
+  expect checker.check("A-1", earlier) == :revoked
+
+  checker.take_pair(quiet_file(), quiet_table())
+  expect checker.check("A-2", earlier) == :revoked
+  expect checker.check("A-5", february + 10h) == :not_covered
+}
+
 // ## The first format
 
 // Downloads outlive the program that made them, so these must never be regenerated.
