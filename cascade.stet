@@ -4,7 +4,7 @@
 //     checker = cascade.Checker.open(file)             // On the inspector's device
 //     checker.update(cascade.Exceptions.decode(bytes))
 //     checker.apply(cascade.Supplement.decode(more))   // Just the changes that it lacks
-//     checker.take_pair(next_file, its_table)          // A file and its table, in one step
+//     checker.take_pair(next_file, its_table, now)     // A file and its table, in one step
 //     answer = checker.check("PERMIT-1042", issued)
 //
 // A permit's number is any text, and is compared byte for byte.
@@ -146,8 +146,9 @@ pub fn Checker.apply(edit self, supplement: Supplement) fails Mismatch {
 }
 
 // Takes a file and its whole table together. A file with a later cutoff replaces all that the
-// checker has. With the checker's own file, this does what `update` would with the table.
-pub fn Checker.take_pair(edit self, bytes: [u8], take its_table: Exceptions)
+// checker has. With the checker's own file, this does what `update` would with the table. `now`
+// is the device's present time.
+pub fn Checker.take_pair(edit self, bytes: [u8], take its_table: Exceptions, now: Moment)
     fails Unreadable | Mismatch {
   spec known = old @exceptions.changes
 
@@ -168,6 +169,11 @@ pub fn Checker.take_pair(edit self, bytes: [u8], take its_table: Exceptions)
     } else {
       fails Mismatch.diverged
     }
+  }
+
+  // No accepted pair leaves the cutoff more than 24 hours ahead of the device.
+  claim if succeeds {
+    @cutoff().micros() <= now.micros() + 24 * 60 * 60 * 1_000_000
   }
 
   // The cutoff never moves back, and until it moves on, the checker loses nothing that it had.

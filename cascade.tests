@@ -414,6 +414,7 @@ test "a supplement isn't taken for a file or a table, nor either of them for a s
 // ## Pairs
 
 const february = cutoff + 24h * 31
+const today = february + 12h
 const january_changes = [revoke("A-1"), revoke("A-3"), reinstate("A-5")]
 const february_changes = [revoke("A-2")]
 
@@ -435,7 +436,7 @@ fn answers(checker: Checker) -> List<Answer> {
 test "a pair with a later file replaces the checker's file and table" {
   its_table = table_for(february_file(), february_changes)
   var checker = checker_with(january_changes)
-  checker.take_pair(february_file(), its_table)
+  checker.take_pair(february_file(), its_table, today)
   expect checker.cutoff() == february
   expect checker.exceptions.encode() == its_table.encode()
   expect answers(checker) == [:revoked, :revoked, :valid, :revoked, :valid, :not_covered]
@@ -445,7 +446,7 @@ test "a pair with a later file replaces the checker's file and table" {
 test "after a pair, the old file's changes are refused, and the new file's are taken" {
   var checker = checker_with(january_changes)
   var changes = table_for(february_file(), february_changes)
-  checker.take_pair(february_file(), changes)
+  checker.take_pair(february_file(), changes, today)
   expect checker.update(table_of(january_changes)) fails :other_file
   expect checker.apply(supplement_of(january_changes, 0)) fails :other_file
 
@@ -455,18 +456,18 @@ test "after a pair, the old file's changes are refused, and the new file's are t
 }
 
 fn reason_for_pair(take checker: Checker, file: [u8], its_table: Exceptions) -> Text? {
-  checker.take_pair(file, its_table) catch refusal { return "{refusal}" }
+  checker.take_pair(file, its_table, today) catch refusal { return "{refusal}" }
   none
 }
 
 test "a pair with an earlier file is refused as older, unless its table is another file's" {
   var checker = february_checker()
-  expect checker.take_pair(small_file(), table_of(january_changes)) fails Mismatch.older_file
+  expect checker.take_pair(small_file(), table_of(january_changes), today) fails Mismatch.older_file
   expect reason_for_pair(checker, small_file(), table_of(january_changes))
     == "the file is older than the one that the checker has"
 
   other_table = table_for(february_file(), february_changes)
-  expect checker.take_pair(small_file(), other_table) fails Mismatch.other_file
+  expect checker.take_pair(small_file(), other_table, today) fails Mismatch.other_file
   expect reason_for_pair(checker, small_file(), other_table)
     == "the exception table was made for another file"
 
@@ -478,10 +479,10 @@ test "a later file is refused with another file's table, and first of all if it 
   file = february_file()
   (old_table, new_table) = (table_of(january_changes), table_for(file, february_changes))
   var checker = checker_with(january_changes)
-  expect checker.take_pair(file, old_table) fails Mismatch.other_file
-  expect checker.take_pair(file[..file.size - 1], new_table) fails Unreadable.damaged
-  expect checker.take_pair(file[..file.size - 1], old_table) fails Unreadable.damaged
-  expect checker.take_pair(new_table.encode(), new_table) fails Unreadable.wrong_kind
+  expect checker.take_pair(file, old_table, today) fails Mismatch.other_file
+  expect checker.take_pair(file[..file.size - 1], new_table, today) fails Unreadable.damaged
+  expect checker.take_pair(file[..file.size - 1], old_table, today) fails Unreadable.damaged
+  expect checker.take_pair(new_table.encode(), new_table, today) fails Unreadable.wrong_kind
 
   expect checker.cutoff() == cutoff
   expect checker.exceptions.encode() == old_table.encode()
@@ -492,21 +493,22 @@ test "a different file is refused with the checker's cutoff, and accepted with a
   changes = [reinstate("A-5"), revoke("A-2")]
   rival = build(["A-2"], ["A-1", "A-3", "A-4"], cutoff)
   var checker = checker_with(january_changes)
-  expect checker.take_pair(rival, table_for(rival, changes)) fails Mismatch.same_cutoff
+  expect checker.take_pair(rival, table_for(rival, changes), today) fails Mismatch.same_cutoff
   expect reason_for_pair(checker, rival, table_for(rival, changes))
     == "the file differs from the checker's but has the same cutoff, so a new file is needed"
-  expect checker.take_pair(rival, table_of(january_changes)) fails Mismatch.other_file
+  expect checker.take_pair(rival, table_of(january_changes), today) fails Mismatch.other_file
   expect checker.check("A-2", earlier) == :valid
 
-  later = build(["A-2"], ["A-1", "A-3", "A-4"], cutoff + each(1s, 1us, 24h * 365_000))
-  checker.take_pair(later, table_for(later, changes))
+  now = cutoff + each(1s, 1us, 24h * 365_000)
+  later = build(["A-2"], ["A-1", "A-3", "A-4"], now)
+  checker.take_pair(later, table_for(later, changes), now)
   expect checker.check("A-2", earlier) == :revoked
 }
 
 test "a pair with the checker's own file brings its table up to date, and can be repeated" {
   var checker = checker_with(january_changes[..1])
   for _ in 0..2 {
-    checker.take_pair(small_file(), table_of(january_changes))
+    checker.take_pair(small_file(), table_of(january_changes), today)
     expect answers(checker) == [:revoked, :valid, :revoked, :revoked, :valid, :not_covered]
   }
 }
@@ -515,8 +517,8 @@ test "a pair with the checker's own file can't undo a revocation by a late or di
   var checker = checker_with(january_changes)
   late = table_of(january_changes[..each(0, 1, 2)])
   diverged = table_of([revoke("A-1"), reinstate("A-5"), revoke("A-2"), reinstate("A-6")])
-  expect checker.take_pair(small_file(), late) fails Mismatch.out_of_date
-  expect checker.take_pair(small_file(), diverged) fails Mismatch.diverged
+  expect checker.take_pair(small_file(), late, today) fails Mismatch.out_of_date
+  expect checker.take_pair(small_file(), diverged, today) fails Mismatch.diverged
   expect checker.check("A-3", earlier) == :revoked
   expect checker == checker_with(january_changes)
 }
@@ -525,7 +527,7 @@ test "a checker that has diverged recovers with a later file, even if its table 
   var checker = checker_with([revoke("A-1"), reinstate("A-5")])
   expect checker.update(table_of(january_changes)) fails :diverged
 
-  checker.take_pair(february_file(), table_for(february_file(), []))
+  checker.take_pair(february_file(), table_for(february_file(), []), today)
   expect answers(checker) == [:revoked, :valid, :valid, :revoked, :valid, :not_covered]
 
   checker.update(table_for(february_file(), february_changes))
@@ -546,11 +548,11 @@ fn quiet_table() -> Exceptions { table_for(quiet_file(), february_changes) }
 
 test "a pair with a mistyped cutoff doesn't shut out the next one" {
   var checker = checker_with([revoke("A-1")])
-  checker.take_pair(mistyped_file(), table_for(mistyped_file(), [])) catch _ {}
+  checker.take_pair(mistyped_file(), table_for(mistyped_file(), []), today) catch _ {}
   expect checker.cutoff() == cutoff
   expect checker.check("A-1", earlier) == :revoked
 
-  checker.take_pair(quiet_file(), quiet_table())
+  checker.take_pair(quiet_file(), quiet_table(), today)
   expect checker.check("A-2", earlier) == :revoked
   expect checker.check("A-5", february + 10h) == :not_covered
 }

@@ -174,12 +174,13 @@ pub fn pair_acts_as_a_new_checker(
   edit checker: Checker,
   file: [u8],
   its_table: Exceptions,
+  now: Moment,
   number: Str,
   issued: Moment,
 ) -> Bool {
   claim if succeeds { result }
 
-  checker.take_pair(file, its_table)
+  checker.take_pair(file, its_table, now)
   var fresh = Checker.open(file) catch _ { return false }
   fresh.update(its_table) catch _ { return false }
   checker == fresh and checker.check(number, issued) == fresh.check(number, issued)
@@ -193,6 +194,7 @@ pub fn answer_after_pair(
   revoked: [Str],
   cutoff: Moment,
   history: [Change],
+  now: Moment,
   number: Str,
   issued: Moment,
 ) -> Answer {
@@ -216,11 +218,11 @@ pub fn answer_after_pair(
     known_permits_get_the_right_answer(valid, revoked, cutoff, issued)
   }
 
-  checker.take_pair(file, Exceptions.decode(published(file, history)))
+  checker.take_pair(file, Exceptions.decode(published(file, history)), now)
   checker.check(number, issued)
 }
 
-pub data Pair { file: List<u8>, its_table: Exceptions }
+pub data Pair { file: List<u8>, its_table: Exceptions, taken_at: Moment }
 
 // A device hands its checker any pairs in any order, and ignores the failures. Its cutoff doesn't
 // move back, and is at least that of every file that came whole and with its own table.
@@ -228,8 +230,15 @@ pub fn take_pairs(edit checker: Checker, pairs: [Pair]) {
   claim checker.cutoff() >= (old checker).cutoff()
   claim every pair in pairs { has_reached(checker, pair) }
 
+  // Whatever the pairs hold, they can't shut out a file that's built more than a day after them.
+  claim every later: Moment {
+    if later > (old checker).cutoff() and pairs.all(pair => later - pair.taken_at > 24h) {
+      later > checker.cutoff()
+    }
+  }
+
   for pair in pairs {
-    checker.take_pair(pair.file, pair.its_table) catch _ {}
+    checker.take_pair(pair.file, pair.its_table, pair.taken_at) catch _ {}
   }
 }
 

@@ -56,15 +56,17 @@ test "a supplement acts as its table, and a device's own count is enough to catc
 test "a later pair is accepted, and earlier or repeated ones leave it in place" {
   (first, second) = (build(["A-1"], [], cutoff), build(["A-1"], ["A-2"], cutoff + 1s))
   var checker = Checker.open(first)
-  expect answer_after_pair(edit checker, ["A-1"], ["A-2"], cutoff + 1s, history, "A-1", cutoff)
+  now = cutoff + 1s
+  expect answer_after_pair(edit checker, ["A-1"], ["A-2"], now, history, now, "A-1", cutoff)
     == :revoked
 
   whole = Exceptions.decode(published(second, history))
-  expect pair_acts_as_a_new_checker(edit checker, second, whole, "A-2", cutoff)
+  expect pair_acts_as_a_new_checker(edit checker, second, whole, now, "A-2", cutoff)
 
   take_pairs(edit checker, [first, second].map(file => Pair {
     file,
     its_table: Exceptions.new(file),
+    taken_at: now,
   }))
 
   expect checker.cutoff() == cutoff + 1s

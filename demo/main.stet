@@ -6,6 +6,7 @@ import cascade { Checker, Exceptions, Supplement }
 const cutoff = Moment.from_seconds(1_798_761_600)  // The start of 2027
 const last_year = cutoff - 24h * 200
 const this_year = cutoff + 24h * 5
+const next_month = cutoff + 24h * 31
 
 fn show(checker: Checker, number: Str, issued: Moment) {
   Console.print("  {number} is {checker.check(number, issued).name}")
@@ -54,12 +55,13 @@ fn main() {
   revoked.retain(number => number != "PERMIT-700")
   valid.push("PERMIT-700")
   revoked.append(["PERMIT-42", "PERMIT-10001"])
-  next_file = cascade.build(valid, revoked, cutoff + 24h * 31)
+  next_file = cascade.build(valid, revoked, next_month)
 
   var next_changes = Exceptions.new(next_file)
   next_changes.record("PERMIT-10001", :valid)
 
-  checker.take_pair(next_file, Exceptions.decode(next_changes.encode()))
+  now = next_month + 12h  // A real device reads `Clock.now()`.
+  checker.take_pair(next_file, Exceptions.decode(next_changes.encode()), now)
   Console.print("With next month's file and its table:")
   show(checker, "PERMIT-42", last_year)
   show(checker, "PERMIT-700", last_year)

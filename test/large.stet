@@ -5,6 +5,7 @@ import cascade { Checker, Exceptions }
 
 const cutoff = Moment.from_seconds(1_798_761_600)
 const issued = cutoff - 24h
+const next_month = cutoff + 24h * 31
 
 type Register { valid: List<Str>, revoked: List<Str> }
 
@@ -83,7 +84,7 @@ fn try_recall(register: Register) {
 }
 
 fn pair_refusal(edit checker: Checker, file: [u8], take changes: Exceptions) -> cascade.Mismatch? {
-  checker.take_pair(file, changes) catch cascade.Mismatch(mismatch) { return mismatch }
+  checker.take_pair(file, changes, next_month) catch cascade.Mismatch(mismatch) { return mismatch }
   none
 }
 
@@ -92,7 +93,7 @@ fn pair_refusal(edit checker: Checker, file: [u8], take changes: Exceptions) -> 
 fn try_pairs(register: Register) {
   (valid, revoked) = (register.revoked[..], register.valid[..])
   old_file = cascade.build(revoked, valid, cutoff)
-  new_file = cascade.build(valid, revoked, cutoff + 24h * 31)
+  new_file = cascade.build(valid, revoked, next_month)
   recall_size = valid.size / 5
 
   var old_changes = Exceptions.new(old_file), new_changes = Exceptions.new(new_file)
@@ -105,7 +106,7 @@ fn try_pairs(register: Register) {
   for pair in ["a later pair", "the same pair again"] {
     arrived = Exceptions.decode(download)
     start = Clock.monotonic()
-    checker.take_pair(new_file, arrived)
+    checker.take_pair(new_file, arrived, next_month)
     Console.print(
       "{pair}, of {new_file.size.with_commas()} bytes and {recall_size.with_commas()} exceptions: "
         + "taken in {(Clock.monotonic() - start).ms()} ms"

@@ -67,8 +67,8 @@ fn expected_refusal(known: [Change], sent: [Change], request: Request) -> Mismat
   if known.first_items(sent.size) == sent { :out_of_date } else { :diverged }
 }
 
-fn fetch_pair(edit checker: Checker, file: File, sent: Published) -> Mismatch? {
-  checker.take_pair(file.bytes, Exceptions.decode(sent.bytes)) catch Mismatch(mismatch) {
+fn fetch_pair(edit checker: Checker, file: File, sent: Published, now: Moment) -> Mismatch? {
+  checker.take_pair(file.bytes, Exceptions.decode(sent.bytes), now) catch Mismatch(mismatch) {
     return mismatch
   }
 
@@ -204,7 +204,7 @@ fn play(steps: [Step]) {
       :download_pair(file_age, table_age) => {
         file = (recent(published, file_age) else continue).file
         sent = recent(published, table_age else file_age) else continue
-        refusal = fetch_pair(edit checker, file, sent)
+        refusal = fetch_pair(edit checker, file, sent, now)
         expect refusal == expected_pair_refusal(known, file, sent)
         if refusal is none { known = sent }
       }
