@@ -1,7 +1,7 @@
 # Notes
 
 ## Open questions about the spec
-- **Should a pair with the checker's own file ever replace a table that it doesn't continue?** The ticket for pairs accepts it, in its step 5. But then yesterday's pair, arriving late, would undo today's revocations, against rules 6, 9 and 10. So those rules are kept: such a pair fails as out of date or as diverged, just as its table would alone. A checker that has diverged still needs a file with a later cutoff.
+None.
 
 ## Rules that must always hold
 1. Every listed permit that was issued before the file's cutoff gets the right answer: a revoked one never passes, and a valid one is never called revoked.
@@ -13,14 +13,15 @@
 7. The file is small: it grows with the smaller group, and hardly at all with the larger.
 8. A table that's refused as out of date holds no change that the checker lacks, so it's always safe to ignore.
 9. As long as the register keeps recording in one table, a checker answers as of the newest table or supplement that it has accepted, and is never told that it has diverged, however downloads are lost, repeated or reordered.
-10. Unless it's paired with another file, a table is accepted just when it's for the checker's file and begins with all of the checker's changes. A refused one changes no answer.
+10. Unless it's paired with another file, or its pair is refused by rule 18, a table is accepted just when it's for the checker's file and begins with all of the checker's changes. So a pair of the checker's own file never replaces a table that it doesn't continue. A refused one changes no answer.
 11. A supplement that leaves no gap does to a checker exactly what its whole table would do, so no change is ever skipped, applied twice or applied out of order. The one limit is that a disagreement before its start may be missed, no more often than a 64-bit checksum misses damage.
 12. A supplement for the checker's file fails as a gap just when it starts after more changes than the checker has. So a device that asks with its own count never gets a gap, and nor does one that fetches a whole table. A refused supplement changes nothing.
 13. A supplement takes at most 64 bytes more than its changes take in a table. The time to make one or to take one grows with the supplement, and not with the table.
 14. A checker's cutoff never moves back, however pairs are lost, repeated or reordered. It changes its file only for one with a later cutoff.
 15. A checker never answers from one file with another file's table.
 16. A refused pair changes nothing.
-17. A readable file with a later cutoff is always accepted with a table that was made for it. After any accepted pair, the checker is just like a newly opened checker of that file that has taken that table. It can't tell whether a later file and its table hold every change that it had, so the register has to bring them up to date before publishing.
+17. A readable file with a later cutoff is always accepted with a table that was made for it, unless rule 18 refuses it. After any accepted pair, the checker is just like a newly opened checker of that file that has taken that table. It can't tell whether a later file and its table hold every change that it had, so the register has to bring them up to date before publishing.
+18. A checker never accepts a pair whose cutoff is more than 24 hours after the time given, even if it has that file already.
 
 ## Other rules
 - If the two groups are the same size, the first layer holds the revoked one.

@@ -35,7 +35,7 @@ demo/main.stet is a longer example.
 | `checker.check(number, issued)` | Returns `:valid`, `:revoked` or `:not_covered`. |
 | `checker.update(exceptions)` | Takes a later table. It fails with `Mismatch` if the table is for another file, is out of date or has diverged, as described below. |
 | `checker.apply(supplement)` | Takes the end of a later table. It fails as `update` would with the whole table, or with `Mismatch.gap`. |
-| `checker.take_pair(file, exceptions)` | Takes a file and its whole table in one step. It fails with `Unreadable` or `Mismatch`, as described below. |
+| `checker.take_pair(file, exceptions, now)` | Takes a file and its whole table in one step. It's the only call that needs the device's present time. It fails with `Unreadable` or `Mismatch`, as described below. |
 | `checker.cutoff()`, `checker.exceptions` | Say what the checker knows. |
 | `Exceptions.new(file)` | Starts an empty table for a file. |
 | `exceptions.record(number, status)` | Revokes, reinstates or adds a permit. `status(number)` and `changes` read it back. |
@@ -98,7 +98,8 @@ fn main() {
 
   // A pair that arrives late is ignored.
   arrived = Exceptions.decode(download)
-  checker.take_pair(file, arrived) catch Mismatch.older_file | Mismatch.out_of_date { return }
+  now = january + 24h * 32  // A real device reads `Clock.now()`.
+  checker.take_pair(file, arrived, now) catch Mismatch.older_file | Mismatch.out_of_date { return }
 
   // The pair was accepted, so the device saves its file and its table together.
   Console.print(checker.check("A-1", january - 24h).name)  // revoked
@@ -111,12 +112,22 @@ A checker goes by the first row that fits. A refused pair changes nothing.
 |-|-|-|
 | A file that can't be read | Fails with `Unreadable`, as `Checker.open` would. | Downloads the pair again. |
 | A table that wasn't made for that file | Fails with `:other_file`. | Downloads both again. |
-| A file with an earlier cutoff than the checker's | Fails with `:older_file`. | Ignores the pair, and keeps what it has. |
+| A file whose cutoff is more than 24 hours after `now` | Fails with `:future_cutoff`, even if it's the checker's own file. | Keeps what it has, warns its inspector that revocations may be missed, checks its clock, and tells the register. |
+| A file with an earlier cutoff than the checker's | Fails with `:older_file`. | Ignores the pair, and keeps what it has, unless its own cutoff is in the future, as in the next section. |
 | A different file with the checker's cutoff | Fails with `:same_cutoff`, since the two can't be put in order. | Keeps what it has, warns its inspector that revocations may be missed, and tells the register, which has to build a new file with a later cutoff. |
-| The checker's own file | Does what `update` would with the table. So it fails with `:out_of_date` or `:diverged` unless the table continues its own, and a late pair can't undo a revocation. | Saves the table, or treats the failure as in the next section. |
+| The checker's own file | Does what `update` would with the table. So it fails with `:out_of_date` or `:diverged` unless the table continues its own, and a late pair can't undo a revocation. | Saves the table, or treats the failure as in "When a table is refused". |
 | A file with a later cutoff | Drops what it had, and is then just like a newly opened checker of that file that has taken that table. | Saves the file and the table. |
 
 **A checker can't tell whether a later file and its table hold every change that it had, so the register must bring them up to date before publishing.** A revocation that they lack is undone, until a later table has it. From then on, the register should record only in the new table.
+
+## A cutoff in the future
+A checker's cutoff never moves back, so one that's mistyped as years ahead would shut out every real file. The register should withdraw such a file, and publish one with the right cutoff. The test that refuses it has two limits:
+- **The device's clock is trusted.** One that's ahead lets a wrong cutoff through. One that's behind refuses good pairs, though tables and supplements for the checker's file still work.
+- **A smaller slip isn't caught.** A cutoff that's at most 24 hours ahead when the pair is taken is accepted. Permits issued between the build and that cutoff then get arbitrary answers until an exception names them, and files with earlier cutoffs fail as older.
+
+`Checker.open` takes no time, so a device may already have such a file, from its first start or from an earlier version of this package. It **notices** by testing `checker.cutoff() - now > 24h` whenever it opens a file, and whenever a pair fails with `:older_file`. If that's true, it warns its inspector, checks its clock and tells the register.
+
+It **recovers** with a new checker, since its own refuses every correct pair. It fetches the register's current pair, opens that file with `Checker.open`, and gives the new checker the same pair by `take_pair`. Only once that's accepted does it drop the old checker, and save the new file and table over the old ones.
 
 ## When a table is refused
 `update` accepts a table for the checker's file that begins with all of the checker's changes, in their order. Two changes are the same if they have the same number and status. A refused table changes nothing, so a later one that does continue the checker's is still accepted.
@@ -137,7 +148,7 @@ Tables diverge when the register loses a change that it has published, as by goi
 - **Spell each number one way.** Numbers are compared byte for byte.
 - **Keep one table for each file,** and record in it every change since the cutoff, including those made during the build. That includes permits issued since the cutoff, even if they're in the lists: until an exception names one, it's not covered, whether it's valid or revoked.
 - **Save each table before you publish it or a supplement of it,** and decode the last one to carry on after a restart. If you lose a published change, build a new file with a later cutoff, since checkers that have the change will refuse your later tables.
-- **Give each build a later cutoff than the last.** There's no build number, so two builds that give the same bytes are one file, with one table. Keep recording in that table, since an empty one would let an old table undo a revocation on a freshly opened checker.
+- **Give each build a later cutoff than the last,** not counting one that you withdrew as in the future. There's no build number, so two builds that give the same bytes are one file, with one table. Keep recording in that table, since an empty one would let an old table undo a revocation on a freshly opened checker.
 - **Have a device save a table only after `update` accepts it,** and give it to `update` again after a restart. Once `apply` accepts a supplement, the table to save is `checker.exceptions`. Once `take_pair` accepts a pair, save its file and its table in one step, so that a restart finds both or neither.
 - **Sign the downloads, or send them over a trusted channel.** Their checksum only catches accidents.
 
@@ -183,7 +194,8 @@ The rules that span several calls are in proved.stet, which makes the same calls
 ### Pairs
 - A pair is accepted or refused just as "Moving to a new file" says, in that order.
 - **A checker's cutoff never moves back,** however pairs are lost, repeated or reordered. Until it moves on, the checker keeps its file and every change that it had.
-- A checker accepts any later file that the register has built, if it comes with its own table. It then answers from that pair's lists and changes, whatever it had before.
+- **A checker never accepts a pair whose cutoff is more than 24 hours after the time given.** So no pair can shut out a file whose cutoff is more than a day after that time.
+- A checker accepts any other later file that the register has built, if it comes with its own table. It then answers from that pair's lists and changes, whatever it had before.
 - **A checker never answers from one file with another file's table.** After any accepted pair, it's just like a newly opened checker of that file that has taken that table.
 
 ### Bad input
@@ -194,7 +206,7 @@ The rules that span several calls are in proved.stet, which makes the same calls
 
 ### Where the proofs stop
 - They take your lists and times as given. An unlisted number with a time before the cutoff and no exception may get either status.
-- **They don't say that a cutoff is right.** A checker accepts one that's years in the future, and then refuses every correct pair as `:older_file`. So check each cutoff before you publish its file.
+- **They don't say that a cutoff is right.** `take_pair` only compares it with the time that you give, and `Checker.open` accepts any. So check each cutoff before you publish its file.
 - They don't say that a later file and its table hold every change that the checker had. That's up to the register.
 - They don't say that a checker catches up with a register that has lost a change, or that it notices. The register's tables may just fail as out of date, while the two give a permit different statuses.
 - They're about one `Checker`, from when it's opened. Saving its file and its table across a restart is up to you.

@@ -31,8 +31,16 @@ pub type Answer = valid | revoked | not_covered
 // Why a checker refused an exception table, a supplement or a pair. It's always safe to ignore
 // `out_of_date`. After `diverged` or `same_cutoff`, the checker may miss revocations until it has a
 // new file. Only a supplement can leave a `gap`, and the device should then ask again from its own
-// count. Only a pair can have an `older_file` or the `same_cutoff`.
-pub type Mismatch = other_file | out_of_date | diverged | gap | older_file | same_cutoff
+// count. Only a pair can have an `older_file`, the `same_cutoff` or a `future_cutoff`. After the
+// last, either the device's clock or the file is wrong, and the checker may miss revocations.
+pub type Mismatch =
+  | other_file
+  | out_of_date
+  | diverged
+  | gap
+  | older_file
+  | same_cutoff
+  | future_cutoff
 
 Mismatch is Shown {
   fn text(self) -> Text {
@@ -45,6 +53,7 @@ Mismatch is Shown {
       :older_file => "the file is older than the one that the checker has"
       :same_cutoff =>
         "the file differs from the checker's but has the same cutoff, so a new file is needed"
+      :future_cutoff => "the file's cutoff is in the future"
     }
   }
 }
@@ -64,6 +73,8 @@ pub type Checker { file: File, pub readonly exceptions: Exceptions }
   claim @exceptions.file_id == @file.id
 
 // Reads a file that `build` made. The checker starts with no exceptions.
+//
+// Careful: this takes any cutoff, even one that's years in the future.
 pub fn Checker.open(bytes: [u8]) -> Checker fails Unreadable {
   claim if succeeds { result.exceptions.changes.is_empty() }
   claim if succeeds { result.exceptions.file_id == envelope.checksum_of(bytes) }
@@ -147,7 +158,7 @@ pub fn Checker.apply(edit self, supplement: Supplement) fails Mismatch {
 
 // Takes a file and its whole table together. A file with a later cutoff replaces all that the
 // checker has. With the checker's own file, this does what `update` would with the table. `now`
-// is the device's present time.
+// is the device's present time, and a cutoff that's more than 24 hours after it is refused.
 pub fn Checker.take_pair(edit self, bytes: [u8], take its_table: Exceptions, now: Moment)
     fails Unreadable | Mismatch {
   spec known = old @exceptions.changes
@@ -156,6 +167,8 @@ pub fn Checker.take_pair(edit self, bytes: [u8], take its_table: Exceptions, now
   claim if Checker.open(bytes) returns opened {
     if its_table.file_id != envelope.checksum_of(bytes) {
       fails Mismatch.other_file
+    } else if opened.cutoff() - now > 24h {
+      fails Mismatch.future_cutoff
     } else if opened.cutoff() < (old self).cutoff() {
       fails Mismatch.older_file
     } else if opened.cutoff() > (old self).cutoff() {
@@ -184,6 +197,7 @@ pub fn Checker.take_pair(edit self, bytes: [u8], take its_table: Exceptions, now
 
   file = encoding.read_file(bytes)
   if its_table.file_id != file.id { fail Mismatch.other_file }
+  if file.cutoff - now > 24h { fail Mismatch.future_cutoff }
   if file.cutoff < @file.cutoff { fail Mismatch.older_file }
 
   if file.cutoff > @file.cutoff {

@@ -544,17 +544,75 @@ fn mistyped_file() -> List<u8> { build(["A-1", "A-2", "A-3"], ["A-4"], year_2037
 // February's file, if nothing was issued in January.
 fn quiet_file() -> List<u8> { build(["A-2", "A-3"], ["A-1", "A-4"], february) }
 
+fn mistyped_table() -> Exceptions { table_for(mistyped_file(), []) }
 fn quiet_table() -> Exceptions { table_for(quiet_file(), february_changes) }
 
 test "a pair with a mistyped cutoff doesn't shut out the next one" {
   var checker = checker_with([revoke("A-1")])
-  checker.take_pair(mistyped_file(), table_for(mistyped_file(), []), today) catch _ {}
+  expect checker.take_pair(mistyped_file(), mistyped_table(), today) fails Mismatch.future_cutoff
+  expect reason_for_pair(checker, mistyped_file(), mistyped_table())
+    == "the file's cutoff is in the future"
   expect checker.cutoff() == cutoff
   expect checker.check("A-1", earlier) == :revoked
 
   checker.take_pair(quiet_file(), quiet_table(), today)
   expect checker.check("A-2", earlier) == :revoked
   expect checker.check("A-5", february + 10h) == :not_covered
+}
+
+test "a pair is accepted from exactly 24 hours before its cutoff" {
+  now = february - 24h
+  var checker = checker_with([revoke("A-1")])
+  expect checker.take_pair(quiet_file(), quiet_table(), now - 1us) fails Mismatch.future_cutoff
+  expect checker.check("A-2", earlier) == :valid
+
+  checker.take_pair(quiet_file(), quiet_table(), now)
+  expect checker.check("A-2", earlier) == :revoked
+}
+
+test "only an unreadable file and another file's table are decided before a future cutoff" {
+  file = mistyped_file()
+  var checker = Checker.open(small_file())
+  expect checker.take_pair(file, quiet_table(), today) fails Mismatch.other_file
+  expect checker.take_pair(file[..file.size - 1], mistyped_table(), today) fails Unreadable.damaged
+
+  // Each of these is the checker's own file, has its cutoff, or is older.
+  checker = Checker.open(file)
+  early = each(file, build(["A-1"], [], year_2037), build(["A-1"], [], year_2037 - 24h))
+  expect checker.take_pair(early, table_for(early, []), today) fails Mismatch.future_cutoff
+  expect checker.take_pair(quiet_file(), quiet_table(), today) fails Mismatch.older_file
+}
+
+test "a device whose clock is far behind refuses its own pair, but still takes a table" {
+  its_table = table_of([revoke("A-1")])
+  var checker = Checker.open(small_file())
+  expect checker.take_pair(small_file(), its_table, Moment.epoch()) fails Mismatch.future_cutoff
+  expect checker.check("A-1", earlier) == :valid
+
+  checker.update(its_table)
+  expect checker.take_pair(small_file(), table_of([]), today) fails Mismatch.out_of_date
+  expect checker.check("A-1", earlier) == :revoked
+}
+
+test "a cutoff is judged rightly at both ends of time" {
+  first = try Moment.checked_from_micros(-(1 << 59))
+  last = try Moment.checked_from_micros(1 << 59)
+  file = build(["A-1", "A-2", "A-3"], ["A-4"], last)
+  var checker = Checker.open(small_file())
+  expect checker.take_pair(file, table_for(file, []), first) fails Mismatch.future_cutoff
+
+  checker.take_pair(file, table_for(file, []), last)
+  expect checker.cutoff() == last
+}
+
+test "a device that has opened a mistyped file notices, and recovers with a new checker" {
+  expect Checker.open(mistyped_file()).cutoff() - today > 24h
+
+  var fresh = Checker.open(quiet_file())
+  fresh.take_pair(quiet_file(), quiet_table(), today)
+  expect fresh.cutoff() - today <= 24h
+  expect fresh.check("A-2", earlier) == :revoked
+  expect fresh.check("A-5", february + 10h) == :not_covered
 }
 
 // ## The first format

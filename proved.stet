@@ -187,7 +187,8 @@ pub fn pair_acts_as_a_new_checker(
 }
 
 // The register builds a file, makes the changes in `history`, and publishes the two as a pair. Any
-// checker with an earlier cutoff accepts that, and then answers from it alone.
+// checker with an earlier cutoff accepts that, from a day before the new cutoff on, and then
+// answers from it alone.
 pub fn answer_after_pair(
   edit checker: Checker,
   valid: [Str],
@@ -198,7 +199,7 @@ pub fn answer_after_pair(
   number: Str,
   issued: Moment,
 ) -> Answer {
-  require checker.cutoff() < cutoff
+  require checker.cutoff() < cutoff and cutoff - now <= 24h
   spec changed_to = last_status(history, number)
 
   claim fails == valid.any(each => revoked.has(each))
@@ -219,13 +220,18 @@ pub fn answer_after_pair(
   }
 
   checker.take_pair(file, Exceptions.decode(published(file, history)), now)
+  prove if changed_to is none {
+    checker.check(number, issued) == Checker.open(file).check(number, issued)
+  }
+
   checker.check(number, issued)
 }
 
 pub data Pair { file: List<u8>, its_table: Exceptions, taken_at: Moment }
 
 // A device hands its checker any pairs in any order, and ignores the failures. Its cutoff doesn't
-// move back, and is at least that of every file that came whole and with its own table.
+// move back, and is at least that of every file that came whole, with its own table, and no more
+// than a day early.
 pub fn take_pairs(edit checker: Checker, pairs: [Pair]) {
   claim checker.cutoff() >= (old checker).cutoff()
   claim every pair in pairs { has_reached(checker, pair) }
@@ -244,7 +250,9 @@ pub fn take_pairs(edit checker: Checker, pairs: [Pair]) {
 
 spec fn has_reached(checker: Checker, pair: Pair) -> Bool {
   if Checker.open(pair.file) returns opened {
-    if pair.its_table.file_id == checksum_of(pair.file) { checker.cutoff() >= opened.cutoff() }
+    if pair.its_table.file_id == checksum_of(pair.file) and opened.cutoff() - pair.taken_at <= 24h {
+      checker.cutoff() >= opened.cutoff()
+    }
   }
 }
 
