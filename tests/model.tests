@@ -6,6 +6,7 @@ import cascade { Answer, Change, Checker, Exceptions, Mismatch, Status, Suppleme
 // There are few permits and saved tables, so that steps often name the same one.
 type Serial = Int where 0 <= it < 6
 type Count = Int where 0 <= it < 6
+type Lag = Int where -2 <= it <= 2
 type Request = whole_table | supplement_after(Count) | from_own_count
 
 type Step =
@@ -16,6 +17,8 @@ type Step =
   | rebuild  // The device opens the new file at once.
   | publish_later_file
   | publish_file_with_same_cutoff
+  | publish_mistyped_file   // Its cutoff is years ahead, and the register carries on without it.
+  | set_clock(Lag)          // The device's clock is now 24 hours and this many microseconds behind.
   | download_pair(u8, u8?)  // With a second age, the table is fetched at another time.
 
 type Permit { issued: Moment, status: Status }
@@ -75,8 +78,9 @@ fn fetch_pair(edit checker: Checker, file: File, sent: Published, now: Moment) -
   none
 }
 
-fn expected_pair_refusal(known: Published, file: File, sent: Published) -> Mismatch? {
+fn expected_pair_refusal(known: Published, file: File, sent: Published, now: Moment) -> Mismatch? {
   if sent.file != file { return :other_file }
+  if file.cutoff > now + 24h { return :future_cutoff }
   if file == known.file {
     return expected_refusal(known.history, sent.history, :whole_table)
   }
@@ -131,6 +135,13 @@ test "pairs are judged rightly however they're lost, repeated or reordered" {
   play(published + List.filled_by(4, _ => Step.download_pair(u8(each(0..3)), none)))
 }
 
+test "pairs are judged rightly beside a mistyped one, or on a clock that's about a day behind" {
+  next: Step = each(:publish, :publish_later_file, :publish_mistyped_file)
+  published: List<Step> = [:set(0, :valid), :publish_later_file, :set(0, :revoked), next]
+  downloads = List.filled_by(2, _ => Step.download_pair(u8(each(0..3)), none))
+  play(published + [:publish_later_file, :set_clock(each(-1..=2))] + downloads)
+}
+
 // One of the last three tables that were published.
 fn recent(published: [Published], age: u8) -> read Published? {
   published.get(published.size - 1 - age % 3)
@@ -154,7 +165,7 @@ fn Register.publish(self) -> Published {
 
 fn play(steps: [Step]) {
   var register = Register.new(Map(), Moment.epoch()), published = List<Published>()
-  var checker = Checker.open(register.file.bytes), known = register.publish()
+  var checker = Checker.open(register.file.bytes), known = register.publish(), lag = 0s
 
   for step in steps {
     // Each permit is issued exactly at the cutoff.
@@ -201,11 +212,14 @@ fn play(steps: [Step]) {
         for change in register.history { register.changes.record(change.number, change.status) }
         published.push(register.publish())
       }
+      :publish_mistyped_file =>
+        published.push(Register.new(register.permits, now + 24h * 3_653).publish())
+      :set_clock(micros) => lag = 24h + 1us * micros
       :download_pair(file_age, table_age) => {
         file = (recent(published, file_age) else continue).file
         sent = recent(published, table_age else file_age) else continue
-        refusal = fetch_pair(edit checker, file, sent, now)
-        expect refusal == expected_pair_refusal(known, file, sent)
+        refusal = fetch_pair(edit checker, file, sent, now - lag)
+        expect refusal == expected_pair_refusal(known, file, sent, now - lag)
         if refusal is none { known = sent }
       }
     }
