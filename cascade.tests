@@ -347,6 +347,31 @@ test "a supplement has diverged whether it disagrees before its start or after" 
   expect checker.exceptions.changes == known
 }
 
+fn serials(series: Str, count: Size) -> List<Text> {
+  List.filled_by(count, at => "PERMIT-2026-{series}-{(at + 1).zero_pad(6)}")
+}
+
+test "a supplement has diverged if the register recalled the same serials of another series" {
+  count = each(2_114, 4_228, 6_342)
+  (lost, kept) = (serials("AAAA", count), serials("LOIR", count))
+  file = build(lost + kept + ["A-1"], [], cutoff)
+  var changes = table_for(file, kept.map(number => revoke(number)))
+  var checker = Checker.open(file), in_step = Checker.open(file)
+  checker.update(table_for(file, lost.map(number => revoke(number))))
+  in_step.update(changes)
+  expect checker.update(changes) fails :diverged
+
+  for _ in 0..2 {
+    arrived = Supplement.decode(changes.supplement_after(count).encode())
+    expect checker.apply(arrived) fails :diverged
+    in_step.apply(arrived)
+    changes.record("A-1", :revoked)
+  }
+
+  expect checker.exceptions.changes == lost.map(number => revoke(number))
+  expect in_step.exceptions == changes
+}
+
 test "a gap hides a divergence until the device asks again" {
   var checker = checker_with([revoke("A-3")])
   expect checker.apply(supplement_of(four_changes, 2)) fails :gap
