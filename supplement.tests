@@ -43,6 +43,50 @@ test "the checksum tells apart changes that are nearly the same" {
   expect Set.of(checksums).size == histories.size
 }
 
+type Way = series | first_serial | statuses | order
+type Digits = Int where 1 <= it <= 12
+type RecallSize = Int where 18 <= it <= 40
+
+// Recalls in serial order, which differ from each other in just one way.
+type Recalls { way: Way, prefix: Text, digits: Digits, first_serial: u16, size: RecallSize }
+
+fn Recalls.change(self, recall: Int, at: Int) -> Change {
+  // Each bit of `recall` picks two neighbors, to reinstate or to swap.
+  is_picked = (recall >> (at / 2)) & 1 == 1
+  serial = @first_serial + match @way {
+    :first_serial => at + recall
+    :order if is_picked => at ^ 1
+    else => at
+  }
+
+  letters = if @way == :series { recall.to_radix(26, 2) } else { "AA" }
+  number = "{@prefix}-{letters}-{serial.zero_pad(@digits)}"
+  if @way == :statuses and is_picked { reinstate(number) } else { revoke(number) }
+}
+
+// How many pairs of checksums have the same 12 bits, from `shift` up.
+fn agreeing_pairs(checksums: [u64], shift: Int) -> Int {
+  var seen = [0; 4_096], pairs = 0
+  for checksum in checksums {
+    edit count = seen[Int((checksum >> shift) & 0xfff)]
+    pairs += count
+    count += 1
+  }
+
+  pairs
+}
+
+// No test can see one miss in 2^64, so this counts the misses of 12 bits at a time. Among 512
+// random numbers, about 32 pairs agree in those, and 100 would take over 10^15 tries.
+test "orderly disagreements are missed no more often than random ones" (recalls: Recalls) {
+  checksums = List.filled_by(512, recall => {
+    whole = table_of(List.filled_by(recalls.size, at => recalls.change(recall, at)))
+    whole.supplement_after(recalls.size).checksum_before
+  })
+
+  for shift in 0..=52 by 4 { expect agreeing_pairs(checksums, shift) < 100 }
+}
+
 test "a supplement is read back as it was written" (changes: List<Change>, count: Size) {
   sent = table_of(changes).supplement_after(count)
   expect Supplement.decode(sent.encode()) == sent
