@@ -14,7 +14,7 @@ None.
 8. A table that's refused as out of date holds no change that the checker lacks, so it's always safe to ignore.
 9. As long as the register keeps recording in one table, a checker answers as of the newest table or supplement that it has accepted, and is never told that it has diverged, however downloads are lost, repeated or reordered.
 10. Unless it's paired with another file, or its pair is refused by rule 18, a table is accepted just when it's for the checker's file and begins with all of the checker's changes. So a pair of the checker's own file never replaces a table that it doesn't continue. A refused one changes no answer.
-11. A supplement that leaves no gap does to a checker exactly what its whole table would do, so no change is ever skipped, applied twice or applied out of order. The one limit is that a disagreement before its start may be missed, no more often than a 64-bit checksum misses damage.
+11. A supplement that leaves no gap does to a checker exactly what its whole table would do, so no change is ever skipped, applied twice or applied out of order. The one limit is that a disagreement before its start may be missed, no more often than two random 64-bit numbers are equal, however orderly the permits' numbers are.
 12. A supplement for the checker's file fails as a gap just when it starts after more changes than the checker has. So a device that asks with its own count never gets a gap, and nor does one that fetches a whole table. A refused supplement changes nothing.
 13. A supplement takes at most 64 bytes more than its changes take in a table. The time to make one or to take one grows with the supplement, and not with the table.
 14. A checker's cutoff never moves back, however pairs are lost, repeated or reordered. It changes its file only for one with a later cutoff.
@@ -30,4 +30,4 @@ None.
 - A number may be repeated within its list, and counts once toward its group's size. Repeats in the smaller group don't change the file. Each time that they double the larger group's list, they add up to about 1.5 bits for each number of the smaller.
 - The empty text is a number like any other.
 - Recording the status that a table already gives a permit adds nothing to it. Nor does such a change in a download, which only another program could have written.
-- A file, a table or a supplement in a format other than version 1 is refused, and the failure gives its version.
+- Files and tables are in format 1, and supplements in format 2. A download in any other is refused, and the failure gives its format.

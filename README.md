@@ -78,7 +78,7 @@ Any table can give a supplement, including a checker's. If it has fewer changes 
 
 A refused supplement changes nothing. What a checker can tell from a supplement has two more limits than those below:
 - **A gap hides a divergence** until the device asks again.
-- **A disagreement before the start may be missed by accident,** since a supplement carries only a checksum of those changes. That happens no more often than a 64-bit checksum misses damage, about once in 2^64 times.
+- **A disagreement before the start may be missed by accident,** since a supplement carries only a checksum of those changes. That happens about once in 2^64 times, and no more often for orderly numbers, such as a recall in serial order, than for random ones.
 
 ## Moving to a new file
 The register publishes each file together with its table, as a *pair*. **A device hands `take_pair` whatever pair it downloads,** in place of comparing cutoffs and switching checkers by hand. It needs `Checker.open` only to start.
@@ -211,16 +211,16 @@ The rules that span several calls are in proved.stet, which makes the same calls
 - They don't say that a checker catches up with a register that has lost a change, or that it notices. The register's tables may just fail as out of date, while the two give a permit different statuses.
 - They're about one `Checker`, from when it's opened. Saving its file and its table across a restart is up to you.
 - A table or a supplement is "for" a file if it has that file's 64-bit checksum. If two files had the same one, each would accept the other's tables.
-- How often a supplement's checksum misses a disagreement isn't proved. It's the same CRC-64 as the downloads have.
+- How often a supplement's checksum misses a disagreement isn't proved. The figure takes SipHash to give random-looking values, and doesn't hold for numbers that were crafted to collide.
 - The register and the checker are taken to run the same version of this package.
 - They assume the claims of Stet's std, cursor and xxh, which are proved separately, and that work on several cores gives a plain loop's result.
 
 ## What's only tested
 - **The size of a file,** on several registers of ten million, and how little repeated numbers add to it. A builder that stored every number exactly would pass the proofs.
 - That layers stop, and numbers are stored exactly, just when NOTES.md says, and that the order of the lists doesn't show. The tuned builder has to write the same bytes as a plain one. The tests use real hash collisions, and groups that are large enough to be split among cores.
-- That the bytes are in the formats described, and that a file, a table and a supplement in the first format can still be read. For large filters, that's tested at a few known bits.
+- That the bytes are in the formats described, and that a kept file, table and supplement can still be read. For large filters, that's tested at a few known bits.
 - Which failure a bad download gets, and that one is refused if it's cut short or damaged in several bytes. A checksum can miss such damage, about once in 2^64 times.
 - **The time to make and take a supplement,** on a table of a million changes.
-- That the checksum in a supplement tells different changes apart, on short tables and on a large one that differs in its first change. A constant checksum would pass the proofs.
+- That the checksum in a supplement tells different changes apart, on short tables, on long recalls of two series, and on a large table that differs in its first change. Taken 12 bits at a time, it misses orderly disagreements about as often as random numbers would. A constant checksum would pass the proofs.
 - The text that each failure is shown as.
 - Whole histories in which the file is rebuilt, pairs are mixed with tables and supplements, or the register goes back to a backup, against a model.

@@ -244,7 +244,7 @@ test "each unreadable download is shown with its own reason" {
   var format_2 = copy file[..file.size - 8]
   format_2[4] = 2
   format_2.put_le64(crc.crc64(0, format_2))
-  expect reason_for_file(format_2) == "the download has format 2, and only 1 can be read"
+  expect reason_for_file(format_2) == "the download has format 2, which this version can't read"
 }
 
 fn reason_for_lists(valid: [Str], revoked: [Str]) -> Text? {
@@ -640,7 +640,7 @@ test "a device that has opened a mistyped file notices, and recovers with a new 
   expect fresh.check("A-5", february + 10h) == :not_covered
 }
 
-// ## The first format
+// ## Formats
 
 // Downloads outlive the program that made them, so these must never be regenerated.
 const first_format_file =
@@ -651,6 +651,9 @@ const first_format_table = "52564b580171feeaba25fc9f7d03010256300002523000034e45
 
 const first_format_supplement =
   "52564b530171feeaba25fc9f7d035df7c033a7fa3b240101025631979c037833e9ded8"
+
+const second_format_supplement =
+  "52564b530271feeaba25fc9f7d03d542268daeeb45ed01010256312e17401cb0d9ddf5"
 
 test "a file in the first format still gives the right answers" {
   checker = Checker.open(try codec.from_hex(first_format_file))
@@ -669,9 +672,34 @@ test "a table in the first format still applies to its file" {
   expect checker.check("NEW", cutoff) == :valid
 }
 
-test "a supplement in the first format still continues its table" {
+test "a supplement in the second format continues its table" {
   var checker = Checker.open(try codec.from_hex(first_format_file))
   checker.update(Exceptions.decode(try codec.from_hex(first_format_table)))
-  checker.apply(Supplement.decode(try codec.from_hex(first_format_supplement)))
+  checker.apply(Supplement.decode(try codec.from_hex(second_format_supplement)))
   expect checker.check("V1", earlier) == :revoked
+}
+
+fn reason_for_supplement_bytes(bytes: [u8]) -> Text? {
+  _ = Supplement.decode(bytes) catch unreadable { return "{unreadable}" }
+  none
+}
+
+test "a supplement in the first format is refused" {
+  hex = each(
+    first_format_supplement,
+    "52564b530155f1e6074b1ef0bc000000000000000000010103412d31710a50b26a5d6804",
+  )
+
+  expect reason_for_supplement_bytes(try codec.from_hex(hex))
+    == "the download has format 1, which this version can't read"
+}
+
+test "files and tables are still written in the first format" {
+  (file, download) = (small_file(), table_of([revoke("A-1")]).encode())
+  expect codec.hex(file) == "52564b4601002034d2f66306000101010800000000000800000055f1e6074b1ef0bc"
+  expect codec.hex(download) == "52564b580155f1e6074b1ef0bc010103412d31e735470ef56ac8f0"
+
+  var checker = Checker.open(file)
+  checker.update(Exceptions.decode(download))
+  expect checker.check("A-1", earlier) == :revoked
 }

@@ -1,7 +1,7 @@
 // The wrapping of everything that a checker downloads:
 //
 //   4 bytes   a tag that says what it is
-//   1 byte    the version of its format, which is 1
+//   1 byte    the version of that kind's format
 //   any size  the body
 //   8 bytes   the CRC-64/XZ of all that comes before, little-endian
 
@@ -9,14 +9,13 @@ must not panic
 
 import crc
 
-const version: u8 = 1
 const header_size = 5
 const checksum_size = 8
 
-pub table Kind | tag: Str {
-  file         | "RVKF"
-  exceptions   | "RVKX"
-  supplement   | "RVKS"
+pub table Kind | tag: Str | version: u8 {
+  file         | "RVKF"   | 1
+  exceptions   | "RVKX"   | 1
+  supplement   | "RVKS"   | 2
 }
 
 // Why a download couldn't be read.
@@ -26,7 +25,7 @@ Unreadable is Shown {
   fn text(self) -> Text {
     match self {
       :wrong_kind => "the download isn't of the kind that was expected"
-      :unknown_version(found) => "the download has format {found}, and only {version} can be read"
+      :unknown_version(found) => "the download has format {found}, which this version can't read"
       :damaged => "the download is damaged or incomplete"
     }
   }
@@ -38,7 +37,7 @@ pub data Contents { body: [u8], checksum: u64 }
 pub spec fn wraps(bytes: [u8], kind: Kind, body: [u8]) -> Bool {
   end = header_size + body.size
   bytes.size == end + checksum_size
-    and bytes[..end] == kind.tag.bytes + [version] + body
+    and bytes[..end] == kind.tag.bytes + [kind.version] + body
     and checksum_of(bytes) == crc.crc64_of(0, bytes[..end])
 }
 
@@ -50,7 +49,7 @@ pub spec fn checksum_of(bytes: [u8]) -> Int {
 pub fn seal(kind: Kind, body: [u8]) -> List<u8> {
   claim wraps(result, kind, body)
 
-  var bytes = concat([kind.tag, [version], body])
+  var bytes = concat([kind.tag, [kind.version], body])
   bytes.put_le64(crc.crc64(0, bytes))
   bytes
 }
@@ -74,7 +73,7 @@ pub fn open(kind: Kind, bytes: [u8]) -> Contents fails Unreadable {
 
   // This comes after the checksum, so that damage isn't taken for a newer format.
   found = bytes[header_size - 1]
-  if found != version { fail :unknown_version(found) }
+  if found != kind.version { fail :unknown_version(found) }
   Contents { body: bytes[header_size..end], checksum }
 }
 

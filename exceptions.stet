@@ -10,9 +10,10 @@ part supplement
 
 must not panic
 
-import crc
 import cursor { Cursor }
 import leb128
+import siphash
+import splitmix
 import ./encoding
 import ./envelope { Unreadable }
 import ./stack { Status }

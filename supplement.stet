@@ -58,12 +58,14 @@ pub spec fn checksum_of(changes: [Change]) -> u64 {
   checksum_after(checksum_of(changes[..changes.size - 1]), last)
 }
 
-// The CRC-64/XZ runs over each change in turn: eight little-endian bytes that hold twice its
-// number's size, plus one if it's revoked, and then its number. Without the size, two lists of
-// changes could run together into the same bytes.
+// A change is hashed by SipHash-1-3 with a key of zeros, over eight little-endian bytes that hold 1
+// if it's revoked or else 0, and then its number. That's XORed into the checksum so far, which
+// SplitMix64's mixer then scrambles. Changing any of this takes a new version of the format.
+//
+// A CRC won't do, since it's linear: a difference that's repeated in each change can cancel out.
 fn checksum_after(before: u64, change: Change) -> u64 {
-  head = 2 * u64(change.number.size) + if change.status == :revoked { 1 } else { 0 }
-  crc.crc64(crc.crc64(before, head.le_bytes()), change.number)
+  head = u64(change.status == :revoked)
+  splitmix.mix(before ^ siphash.siphash13([0; 16], head, change.number))
 }
 
 // Returns the supplement for checkers to download.

@@ -99,10 +99,10 @@ fn decode_body(body: [u8]) -> Supplement { Supplement.decode(envelope.seal(:supp
 
 test "the format, worked by hand" {
   sent = table_of([revoke("AB"), reinstate("C"), revoke("DE")]).supplement_after(2)
-  before = concat([[5, 0, 0, 0, 0, 0, 0, 0], "AB", [2, 0, 0, 0, 0, 0, 0, 0], "C"])
-  body = concat([file_id, [2], crc.crc64(0, before).le_bytes(), [1, 1, 2], "DE"])
+  before: u64 = 0xddab_e30d_9a4a_de71  // Another program worked this out, with Python's SipHash.
+  body = concat([file_id, [2], before.le_bytes(), [1, 1, 2], "DE"])
   expect sent.encode() == envelope.seal(:supplement, body)
-  expect sent.encode().starts_with("RVKS")
+  expect sent.encode().starts_with(concat(["RVKS", [2]]))
   expect decode_body(body) == sent
   for size in 0..body.size { expect decode_body(body[..size]) fails :damaged }
 }
@@ -120,8 +120,9 @@ test "an impossible supplement is refused, even with a good checksum" {
   expect decode_body(concat([file_id, too_late, no_checksum, [0]])) fails :damaged
 }
 
-test "a supplement in a later format is refused, and its version is named" {
-  var bytes = concat(["RVKS", [2], file_id, [0], no_checksum, [0]])
+test "a supplement in an earlier or later format is refused, and its version is named" {
+  version: u8 = each(1, 3)
+  var bytes = concat(["RVKS", [version], file_id, [0], no_checksum, [0]])
   bytes.put_le64(crc.crc64(0, bytes))
-  expect Supplement.decode(bytes) fails :unknown_version(2)
+  expect Supplement.decode(bytes) fails :unknown_version(version)
 }
