@@ -63,6 +63,7 @@ pub spec fn checksum_of(changes: [Change]) -> u64 {
 // SplitMix64's mixer then scrambles. Changing any of this takes a new version of the format.
 //
 // A CRC won't do, since it's linear: a difference that's repeated in each change can cancel out.
+// The mixer is one to one, so changes that two tables agree on never hide an earlier disagreement.
 fn checksum_after(before: u64, change: Change) -> u64 {
   head = u64(change.status == :revoked)
   splitmix.mix(before ^ siphash.siphash13([0; 16], head, change.number))
