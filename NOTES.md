@@ -30,4 +30,4 @@ None.
 - A number may be repeated within its list, and counts once toward its group's size. Repeats in the smaller group don't change the file. Each time that they double the larger group's list, they add up to about 1.5 bits for each number of the smaller.
 - The empty text is a number like any other.
 - Recording the status that a table already gives a permit adds nothing to it. Nor does such a change in a download, which only another program could have written.
-- Files and tables are in format 1, and supplements in format 2. A download in any other is refused, and the failure gives its format.
+- The failure for a download in an unknown format gives that format's number. One that's damaged too fails as damaged.

@@ -110,7 +110,7 @@ A checker goes by the first row that fits. A refused pair changes nothing.
 
 | The pair has | The checker | What the device does |
 |-|-|-|
-| A file that can't be read | Fails with `Unreadable`, as `Checker.open` would. | Downloads the pair again. |
+| A file that can't be read | Fails with `Unreadable`, as `Checker.open` would. | Treats the failure as in "When a download can't be read". |
 | A table that wasn't made for that file | Fails with `:other_file`. | Downloads both again. |
 | A file whose cutoff is more than 24 hours after `now` | Fails with `:future_cutoff`, even if it's the checker's own file. | Keeps what it has, warns its inspector that revocations may be missed, checks its clock, and tells the register. |
 | A file with an earlier cutoff than the checker's | Fails with `:older_file`. | Ignores the pair, and keeps what it has, unless its own cutoff is in the future, as in the next section. |
@@ -141,6 +141,15 @@ It **recovers** with a new checker, since its own refuses every correct pair. It
 Tables diverge when the register loses a change that it has published, as by going back to a backup, and then records a different one. What a checker can tell has two limits:
 - **It can't tell which of two diverged tables is the register's current one.** A checker that's up to date also gets `:diverged` if a table with the lost change arrives late.
 - **A register that has lost a change looks merely late until it records a different one.** Until then its tables fail with `:out_of_date`, so a register that goes back to a backup shouldn't wait for a device to warn it.
+
+## When a download can't be read
+| `Unreadable` | The download | What the device does |
+|-|-|-|
+| `:damaged`, `:wrong_kind` | Is damaged or incomplete, or is something else. | Downloads it again. |
+| `:unknown_version`, for a file or a table | Is in a format that this version can't read, so downloading it again never helps. | Keeps what it has, and **warns its inspector** that revocations may be missed. **Update the device's program.** |
+| `:unknown_version`, for a supplement | Is in an older or a newer format than this version's. | **Fetches the whole table** instead. |
+
+This version reads and writes files and tables in format 1, and supplements in format 2.
 
 ## What's up to you
 - **List every permit that was issued before the cutoff.** Nothing is promised for a number that was never issued. One that's in neither list but is checked with an earlier time gets an arbitrary answer, usually the larger group's. So this can't spot a forged or mistyped number.

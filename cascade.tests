@@ -235,16 +235,21 @@ fn reason_for_file(bytes: [u8]) -> Text? {
   none
 }
 
+// Marks a download as being in another format, under a good checksum.
+fn in_format(version: u8, download: [u8]) -> List<u8> {
+  var bytes = copy download[..download.size - 8]
+  bytes[4] = version
+  bytes.put_le64(crc.crc64(0, bytes))
+  bytes
+}
+
 test "each unreadable download is shown with its own reason" {
   file = small_file()
   expect reason_for_file(table_of([]).encode())
     == "the download isn't of the kind that was expected"
   expect reason_for_file(file[..file.size - 1]) == "the download is damaged or incomplete"
-
-  var format_2 = copy file[..file.size - 8]
-  format_2[4] = 2
-  format_2.put_le64(crc.crc64(0, format_2))
-  expect reason_for_file(format_2) == "the download has format 2, which this version can't read"
+  expect reason_for_file(in_format(2, file))
+    == "the download has format 2, which this version can't read"
 }
 
 fn reason_for_lists(valid: [Str], revoked: [Str]) -> Text? {
@@ -702,4 +707,17 @@ test "files and tables are still written in the first format" {
   var checker = Checker.open(file)
   checker.update(Exceptions.decode(download))
   expect checker.check("A-1", earlier) == :revoked
+}
+
+fn reason_for_table_bytes(bytes: [u8]) -> Text? {
+  _ = Exceptions.decode(bytes) catch unreadable { return "{unreadable}" }
+  none
+}
+
+test "a file or a table in a newer format is refused as that, and not as damaged" {
+  reason = "the download has format 2, which this version can't read"
+  file = in_format(2, quiet_file())
+  expect reason_for_file(file) == reason
+  expect reason_for_pair(checker_with([revoke("A-1")]), file, quiet_table()) == reason
+  expect reason_for_table_bytes(in_format(2, quiet_table().encode())) == reason
 }

@@ -18,7 +18,7 @@ pub table Kind | tag: Str | version: u8 {
   supplement   | "RVKS"   | 2
 }
 
-// Why a download couldn't be read.
+// Why a download couldn't be read. After `unknown_version`, downloading it again won't help.
 pub type Unreadable = wrong_kind | unknown_version(u8) | damaged
 
 Unreadable is Shown {
