@@ -151,6 +151,11 @@ Tables diverge when the register loses a change that it has published, as by goi
 
 This version reads and writes files and tables in format 1, and supplements in format 2.
 
+## After a restart
+A device opens its saved file, and gives its saved table to `update`, which works whatever its clock says. **If that table is missing or refused, the device warns its inspector that revocations may be missed, until it has fetched the register's current table and the checker has accepted it.** Without a table, a checker answers as if nothing had changed since the cutoff, so a permit that was revoked since then passes.
+
+**Tables carry no time, so a checker can't tell how old its table is.** After losing one, it accepts any table for its file, so an old copy isn't enough to end the warning.
+
 ## What's up to you
 - **List every permit that was issued before the cutoff.** Nothing is promised for a number that was never issued. One that's in neither list but is checked with an earlier time gets an arbitrary answer, usually the larger group's. So this can't spot a forged or mistyped number.
 - **Use the time that a permit entered the register,** and not a backdated one. If permits only show a date, put the cutoff at midnight.

@@ -645,6 +645,22 @@ test "a device that has opened a mistyped file notices, and recovers with a new 
   expect fresh.check("A-5", february + 10h) == :not_covered
 }
 
+// ## What README.md leaves to the device
+
+test "a device whose saved table is refused lacks its revocations, until it has the current one" {
+  saved = quiet_table().encode()
+  var checker = Checker.open(quiet_file())
+  expect Exceptions.decode(saved[..saved.size - 1]) fails :damaged
+  expect checker.update(table_of([revoke("A-1")])) fails :other_file
+
+  // The checker can't tell that it has lost a table, so the device has to warn.
+  expect checker == Checker.open(quiet_file())
+  expect checker.check("A-2", earlier) == :valid
+
+  checker.update(quiet_table())
+  expect checker.check("A-2", earlier) == :revoked
+}
+
 // ## Formats
 
 // Downloads outlive the program that made them, so these must never be regenerated.
