@@ -158,7 +158,8 @@ A device opens its saved file, and gives its saved table to `update`, which work
 
 ## What's up to you
 - **List every permit that was issued before the cutoff.** Nothing is promised for a number that was never issued. One that's in neither list but is checked with an earlier time gets an arbitrary answer, usually the larger group's. So this can't spot a forged or mistyped number.
-- **Use the time that a permit entered the register,** and not a backdated one. If permits only show a date, put the cutoff at midnight.
+- **Use the time that a permit entered the register,** and not a backdated one.
+- **If a permit shows only a date, check it as that day's last moment, whatever the cutoff.** That's one microsecond before the next midnight, in the register's time zone. With an earlier time, a permit issued just after the cutoff could be called valid or revoked. If a cutoff isn't at midnight, **the register should record that day's earlier permits in the table,** valid or revoked, since they're otherwise not covered.
 - **Spell each number one way.** Numbers are compared byte for byte.
 - **Keep one table for each file,** and record in it every change since the cutoff, including those made during the build. That includes permits issued since the cutoff, even if they're in the lists: until an exception names one, it's not covered, whether it's valid or revoked.
 - **Save each table before you publish it or a supplement of it,** and decode the last one to carry on after a restart. If you lose a published change, build a new file with a later cutoff, since checkers that have the change will refuse your later tables.
@@ -190,6 +191,7 @@ The rules that span several calls are in proved.stet, which makes the same calls
 ### Files
 - **Every permit in either list gets the right answer,** if it was issued before the cutoff and has no exception. That's proved from `build`, through the file's bytes, to `check`, and includes repeated numbers and those with equal hashes.
 - A permit is reported as not covered exactly when it has no exception and was issued at the cutoff or later.
+- A permit that's checked with a later time than it was issued, such as its day's last moment, gets the right answer from the file or is not covered, wherever the cutoff falls.
 - `build` fails exactly when a number is in both lists, and names such a number. Otherwise its file can be opened, and has the cutoff that it was given.
 - The filters start from the group that has fewer different numbers, however long its list is.
 

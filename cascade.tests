@@ -661,6 +661,19 @@ test "a device whose saved table is refused lacks its revocations, until it has 
   expect checker.check("A-2", earlier) == :revoked
 }
 
+test "after a rebuild at noon, that day's permits aren't covered until the table names them" {
+  file = build(["A-1", "A-2", "A-3"], ["A-4", "A-5"], cutoff + 12h)
+  end_of_day = cutoff + 24h - 1us
+  var checker = Checker.open(file)
+  expect checker.check("A-4", cutoff - 1us) == :revoked
+  expect checker.check("A-5", end_of_day) == :not_covered
+  expect checker.check("A-6", end_of_day) == :not_covered
+
+  checker.update(table_for(file, [revoke("A-5")]))
+  expect checker.check("A-5", end_of_day) == :revoked
+  expect checker.check("A-6", end_of_day) == :not_covered
+}
+
 // ## Formats
 
 // Downloads outlive the program that made them, so these must never be regenerated.

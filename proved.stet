@@ -36,6 +36,33 @@ pub proof fn newer_permits_are_not_covered(
   }
 }
 
+// A permit that shows only its date is checked with that day's last moment. Wherever the cutoff
+// falls, it gets no wrong answer: it's not covered unless its whole day was before the cutoff.
+pub proof fn dates_get_no_wrong_answer(
+  valid: [Str],
+  revoked: [Str],
+  cutoff: Moment,
+  number: Str,
+  issued: Moment,
+  end_of_day: Moment,
+) {
+  require issued <= end_of_day
+  require if issued < cutoff { valid.has(number) or revoked.has(number) }
+  claim if build(valid, revoked, cutoff) returns file {
+    match Checker.open(file).check(number, end_of_day) {
+      :valid => issued < cutoff and valid.has(number)
+      :revoked => issued < cutoff and revoked.has(number)
+      :not_covered => end_of_day >= cutoff
+    }
+  }
+
+  if end_of_day < cutoff {
+    known_permits_get_the_right_answer(valid, revoked, cutoff, end_of_day)
+  }
+
+  newer_permits_are_not_covered(valid, revoked, cutoff, number, end_of_day)
+}
+
 // A file, a table or a supplement is refused if any one of its bytes has changed.
 pub proof fn damage_is_refused(bytes: [u8], damaged: [u8], at: Size) {
   require differs_only_at(bytes, damaged, at)
