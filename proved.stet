@@ -59,8 +59,6 @@ pub proof fn dates_get_no_wrong_answer(
   if end_of_day < cutoff {
     known_permits_get_the_right_answer(valid, revoked, cutoff, end_of_day)
   }
-
-  newer_permits_are_not_covered(valid, revoked, cutoff, number, end_of_day)
 }
 
 // A file, a table or a supplement is refused if any one of its bytes has changed.
