@@ -1,46 +1,45 @@
 import codec
-import crc
+import ./helpers {
+  checker_with, dec_31, feb_1, feb_1_noon, feb_2, february_file, february_table, file_at, in_format,
+  issue, jan_1, jan_2, january_file, record_each, reinstate, revoke, supplement_of, table_for,
+  table_of,
+}
 import ./samples { numbered, twins }
-
-const cutoff = Moment.from_seconds(1_798_761_600)  // The start of 2027
-const earlier = cutoff - 24h
-
-fn small_file() -> List<u8> { build(["A-1", "A-2", "A-3"], ["A-4"], cutoff) }
 
 test "every known permit gets the right answer from the file" {
   valid = numbered("V", each(0, 40, 600)) + [twins[0].0, "", "Straße 7"]
   revoked = numbered("R", each(0, 40, 600)) + [twins[0].1, "v1", "V1 "]
-  checker = Checker.open(build(valid, revoked, cutoff))
-  expect valid.all(number => checker.check(number, earlier) == :valid)
-  expect revoked.all(number => checker.check(number, earlier) == :revoked)
+  checker = Checker.open(build(valid, revoked, jan_1))
+  expect valid.all(number => checker.check(number, dec_31) == :valid)
+  expect revoked.all(number => checker.check(number, dec_31) == :revoked)
 }
 
 test "a permit issued at the cutoff or later isn't covered" (number: Text) {
-  checker = Checker.open(small_file())
-  expect checker.cutoff() == cutoff
-  expect checker.check("A-4", cutoff - 1us) == :revoked
-  expect checker.check(number, cutoff) == :not_covered
-  expect checker.check(number, cutoff + 24h * 365_000) == :not_covered
+  checker = Checker.open(january_file())
+  expect checker.cutoff() == jan_1
+  expect checker.check("A-4", jan_1 - 1us) == :revoked
+  expect checker.check(number, jan_1) == :not_covered
+  expect checker.check(number, jan_1 + 24h * 365_000) == :not_covered
 }
 
 test "an empty register makes a file" {
-  expect Checker.open(build([], [], cutoff)).check("A-1", cutoff) == :not_covered
+  expect Checker.open(build([], [], jan_1)).check("A-1", jan_1) == :not_covered
 }
 
 test "a permit that's in both lists is named" {
-  expect build(["A-1", "A-2"], ["A-2"], cutoff) fails Conflict { number: "A-2" }
+  expect build(["A-1", "A-2"], ["A-2"], jan_1) fails Conflict { number: "A-2" }
 }
 
 test "the order of the lists doesn't show in the file" {
   valid = numbered("V", 300) + twins.map(pair => pair.0)
   revoked = numbered("R", 50) + twins.map(pair => pair.1)
-  expect build(valid, revoked, cutoff) == build(valid.reversed(), revoked.reversed(), cutoff)
+  expect build(valid, revoked, jan_1) == build(valid.reversed(), revoked.reversed(), jan_1)
 }
 
 test "a revoked list that its repeats make the longer one still gives a small file" {
   valid = numbered("V", 1_000)
   revoked = [each("R0", "R1", "R2")]
-  expect build(valid, revoked.repeat(1_100), cutoff).size == build(valid, revoked, cutoff).size
+  expect build(valid, revoked.repeat(1_100), jan_1).size == build(valid, revoked, jan_1).size
 }
 
 type Count = Int where 1 <= it <= 300
@@ -61,8 +60,8 @@ test "repeats in the smaller group don't change the file" (
 ) {
   (few, many) = (numbered("S", count), numbered("L", count + extra))
   longer = with_repeats(few, repeated, doublings)
-  expect build(many, longer, cutoff) == build(many, few, cutoff)
-  expect build(longer, many, cutoff) == build(few, many, cutoff)
+  expect build(many, longer, jan_1) == build(many, few, jan_1)
+  expect build(longer, many, jan_1) == build(few, many, jan_1)
 }
 
 test "repeats in the larger group cost little" (repeated: Count, doublings: Doublings) {
@@ -73,20 +72,20 @@ test "repeats in the larger group cost little" (repeated: Count, doublings: Doub
 
   // Each doubling may add a bit and a half for each number of the smaller group.
   allowance = doublings * few.size * 3 / 16
-  expect build(longer, few, cutoff).size <= build(many, few, cutoff).size + allowance
-  expect build(few, longer, cutoff).size <= build(few, many, cutoff).size + allowance
+  expect build(longer, few, jan_1).size <= build(many, few, jan_1).size + allowance
+  expect build(few, longer, jan_1).size <= build(few, many, jan_1).size + allowance
 }
 
 test "a damaged file is refused" {
-  var file = small_file()
+  var file = january_file()
   file[20] ^= 1
   expect Checker.open(file) fails :damaged
 }
 
 test "a file or a table that's cut short, or whose end was never written, is refused" {
-  var changes = Exceptions.new(small_file())
+  var changes = Exceptions.new(january_file())
   changes.record("A-1", :revoked)
-  (file, download) = (small_file(), changes.encode())
+  (file, download) = (january_file(), changes.encode())
 
   for size in 0..file.size { expect Checker.open(file[..size]) fails :damaged }
   for size in 0..download.size { expect Exceptions.decode(download[..size]) fails :damaged }
@@ -97,23 +96,23 @@ test "a file or a table that's cut short, or whose end was never written, is ref
 }
 
 test "exceptions revoke, reinstate and cover permits" {
-  var checker = Checker.open(small_file()), changes = Exceptions.new(small_file())
+  var checker = Checker.open(january_file()), changes = Exceptions.new(january_file())
   changes.record("A-1", :revoked)
   changes.record("A-4", :valid)
   changes.record("A-5", :valid)
   changes.record("A-6", :revoked)
   checker.update(Exceptions.decode(changes.encode()))
 
-  expect checker.check("A-1", earlier) == :revoked
-  expect checker.check("A-2", earlier) == :valid
-  expect checker.check("A-4", earlier) == :valid
-  expect checker.check("A-5", cutoff) == :valid
-  expect checker.check("A-6", cutoff) == :revoked
-  expect checker.check("A-7", cutoff) == :not_covered
+  expect checker.check("A-1", dec_31) == :revoked
+  expect checker.check("A-2", dec_31) == :valid
+  expect checker.check("A-4", dec_31) == :valid
+  expect checker.check("A-5", jan_1) == :valid
+  expect checker.check("A-6", jan_1) == :revoked
+  expect checker.check("A-7", jan_1) == :not_covered
 }
 
 test "an older table can't undo a revocation" {
-  var checker = Checker.open(small_file()), changes = Exceptions.new(small_file())
+  var checker = Checker.open(january_file()), changes = Exceptions.new(january_file())
   changes.record("A-4", :valid)
   monday = changes.encode()
   changes.record("A-4", :revoked)
@@ -121,23 +120,23 @@ test "an older table can't undo a revocation" {
   checker.update(changes)
 
   expect checker.update(Exceptions.decode(monday)) fails :out_of_date
-  expect checker.check("A-4", earlier) == :revoked
+  expect checker.check("A-4", dec_31) == :revoked
 }
 
 test "a table that was started afresh can't undo one either, however long it is" {
-  var checker = Checker.open(small_file()), changes = Exceptions.new(small_file())
+  var checker = Checker.open(january_file()), changes = Exceptions.new(january_file())
   changes.record("A-1", :revoked)
   checker.update(changes)
 
-  changes = Exceptions.new(small_file())
+  changes = Exceptions.new(january_file())
   changes.record("A-2", :revoked)
   changes.record("A-3", :revoked)
   expect checker.update(changes) fails :diverged
-  expect checker.check("A-1", earlier) == :revoked
+  expect checker.check("A-1", dec_31) == :revoked
 }
 
 test "once a register loses a published change, its tables are refused until there's a new file" {
-  var checker = Checker.open(small_file()), changes = Exceptions.new(small_file())
+  var checker = Checker.open(january_file()), changes = Exceptions.new(january_file())
   backup = changes.encode()
   changes.record("A-1", :revoked)
   checker.update(changes)
@@ -149,32 +148,14 @@ test "once a register loses a published change, its tables are refused until the
   expect checker.exceptions.changes == [Change { number: "A-1", status: :revoked }]
 }
 
-fn revoke(number: Str) -> Change { Change { number, status: :revoked } }
-fn reinstate(number: Str) -> Change { Change { number, status: :valid } }
-
-fn table_of(changes: [Change]) -> Exceptions { table_for(small_file(), changes) }
-
-// A file's table, as a checker would download it.
-fn table_for(file: [u8], changes: [Change]) -> Exceptions {
-  var exceptions = Exceptions.new(file)
-  for change in changes { exceptions.record(change.number, change.status) }
-  Exceptions.decode(exceptions.encode())
-}
-
-fn checker_with(changes: [Change]) -> Checker {
-  var checker = Checker.open(small_file())
-  checker.update(table_of(changes))
-  checker
-}
-
 test "a table that disagrees has diverged, and one that continues the checker's is still taken" {
   var checker = checker_with([revoke("A-1")])
   expect checker.update(table_of([revoke("A-2")])) fails :diverged
-  expect checker.check("A-1", earlier) == :revoked
-  expect checker.check("A-2", earlier) == :valid
+  expect checker.check("A-1", dec_31) == :revoked
+  expect checker.check("A-2", dec_31) == :valid
 
   checker.update(table_of([revoke("A-1"), revoke("A-3")]))
-  expect checker.check("A-3", earlier) == :revoked
+  expect checker.check("A-3", dec_31) == :revoked
 }
 
 test "a table with just the first few of the checker's changes, or none, is out of date" {
@@ -195,21 +176,19 @@ test "a table can diverge by a status alone, or though it's longer and has all t
   var checker = checker_with([revoke("A-1")])
   expect checker.update(table_of([reinstate("A-1")])) fails :diverged
   expect checker.update(table_of([revoke("A-2"), revoke("A-1"), revoke("A-3")])) fails :diverged
-  expect checker.check("A-1", earlier) == :revoked
-  expect checker.check("A-3", earlier) == :valid
+  expect checker.check("A-1", dec_31) == :revoked
+  expect checker.check("A-3", dec_31) == :valid
 }
 
 test "a table that skips one of the checker's changes has diverged" {
   var checker = checker_with([reinstate("A-4"), revoke("A-4"), revoke("A-1")])
   expect checker.update(table_of([reinstate("A-4")])) fails :out_of_date
   expect checker.update(table_of([reinstate("A-4"), revoke("A-1")])) fails :diverged
-  expect checker.check("A-4", earlier) == :revoked
+  expect checker.check("A-4", dec_31) == :revoked
 }
 
-fn next_days_file() -> List<u8> { build(["A-1", "A-2", "A-3"], ["A-4"], cutoff + 24h) }
-
 test "a table for another file is neither out of date nor diverged" {
-  var checker = checker_with([revoke("A-1")]), changes = Exceptions.new(next_days_file())
+  var checker = checker_with([revoke("A-1")]), changes = Exceptions.new(file_at(jan_2))
   expect checker.update(changes) fails :other_file
   changes.record("A-2", :revoked)
   expect checker.update(changes) fails :other_file
@@ -226,7 +205,7 @@ test "each refused table is shown with its own reason" {
     == "the exception table disagrees with the one that the checker has, so a new file is needed"
   expect reason_for_table(checker, table_of([]))
     == "the exception table is older than the one that the checker has"
-  expect reason_for_table(checker, Exceptions.new(next_days_file()))
+  expect reason_for_table(checker, Exceptions.new(file_at(jan_2)))
     == "the exception table was made for another file"
 }
 
@@ -235,16 +214,8 @@ fn reason_for_file(bytes: [u8]) -> Text? {
   none
 }
 
-// Marks a download as being in another format, under a good checksum.
-fn in_format(version: u8, download: [u8]) -> List<u8> {
-  var bytes = copy download[..download.size - 8]
-  bytes[4] = version
-  bytes.put_le64(crc.crc64(0, bytes))
-  bytes
-}
-
 test "each unreadable download is shown with its own reason" {
-  file = small_file()
+  file = january_file()
   expect reason_for_file(table_of([]).encode())
     == "the download isn't of the kind that was expected"
   expect reason_for_file(file[..file.size - 1]) == "the download is damaged or incomplete"
@@ -253,7 +224,7 @@ test "each unreadable download is shown with its own reason" {
 }
 
 fn reason_for_lists(valid: [Str], revoked: [Str]) -> Text? {
-  _ = build(valid, revoked, cutoff) catch conflict { return "{conflict}" }
+  _ = build(valid, revoked, jan_1) catch conflict { return "{conflict}" }
   none
 }
 
@@ -263,37 +234,31 @@ test "a conflict is shown with its permit's number" {
 }
 
 test "a rebuild with the same cutoff can give the same file, even from other lists" {
-  expect build(["A-1", "A-2"], ["A-4"], cutoff) == small_file()
+  expect build(["A-1", "A-2"], ["A-4"], jan_1) == january_file()
 }
 
 test "a table for last month's file is refused, even if the register is the same" {
-  var changes = Exceptions.new(build(["A-1", "A-2", "A-3"], ["A-4"], cutoff - 24h * 30))
+  var changes = Exceptions.new(file_at(jan_1 - 24h * 30))
   changes.record("A-4", :valid)
 
-  var checker = Checker.open(small_file())
+  var checker = Checker.open(january_file())
   expect checker.update(changes) fails :other_file
-  expect checker.check("A-4", earlier) == :revoked
+  expect checker.check("A-4", dec_31) == :revoked
 }
 
 // ## Supplements
 
-const four_changes = [revoke("A-1"), revoke("A-2"), reinstate("A-1"), reinstate("A-5")]
-const later_on = cutoff + 24h
-
-// A table's supplement, as a checker would download it.
-fn supplement_of(changes: [Change], count: Int) -> Supplement {
-  Supplement.decode(table_of(changes).supplement_after(count).encode())
-}
+const four_changes = [revoke("A-1"), revoke("A-2"), reinstate("A-1"), issue("A-5")]
 
 test "a supplement brings a checker up to the register's table, and can be repeated" {
   whole = table_of(four_changes)
   var checker = checker_with(four_changes[..2])
   checker.apply(supplement_of(four_changes, 2))
-  expect checker.check("A-1", earlier) == :valid
-  expect checker.check("A-2", earlier) == :revoked
-  expect checker.check("A-4", earlier) == :revoked
-  expect checker.check("A-5", later_on) == :valid
-  expect checker.check("A-6", later_on) == :not_covered
+  expect checker.check("A-1", dec_31) == :valid
+  expect checker.check("A-2", dec_31) == :revoked
+  expect checker.check("A-4", dec_31) == :revoked
+  expect checker.check("A-5", jan_2) == :valid
+  expect checker.check("A-6", jan_2) == :not_covered
   expect checker.exceptions.encode() == whole.encode()
 
   for count in [2, 4] {
@@ -306,7 +271,7 @@ test "a supplement brings a checker up to the register's table, and can be repea
 }
 
 test "a checker can pass on a supplement, which may overlap what another has" {
-  var first = Checker.open(small_file()), second = checker_with(four_changes[..3])
+  var first = Checker.open(january_file()), second = checker_with(four_changes[..3])
   first.apply(supplement_of(four_changes, 0))
   second.apply(Supplement.decode(first.exceptions.supplement_after(1).encode()))
   expect first.exceptions.changes == four_changes
@@ -326,9 +291,9 @@ test "a supplement that starts too late leaves a gap, until the checker has caug
       == "the supplement starts after changes that the checker doesn't have"
   }
 
-  expect checker.check("A-1", earlier) == :revoked
-  expect checker.check("A-2", earlier) == :valid
-  expect checker.check("A-5", later_on) == :not_covered
+  expect checker.check("A-1", dec_31) == :revoked
+  expect checker.check("A-2", dec_31) == :valid
+  expect checker.check("A-5", jan_2) == :not_covered
   expect checker.apply(supplement_of(four_changes, 1)) succeeds
   expect checker.apply(supplement_of(four_changes, 9)) succeeds
 }
@@ -336,7 +301,7 @@ test "a supplement that starts too late leaves a gap, until the checker has caug
 test "a supplement of an older table is out of date" {
   var checker = checker_with(four_changes)
   expect checker.apply(supplement_of(four_changes[..2], each(0, 1, 4))) fails :out_of_date
-  expect checker.check("A-1", earlier) == :valid
+  expect checker.check("A-1", dec_31) == :valid
 }
 
 test "a supplement has diverged whether it disagrees before its start or after" {
@@ -348,7 +313,7 @@ test "a supplement has diverged whether it disagrees before its start or after" 
 
   var checker = checker_with(known)
   expect checker.apply(supplement_of(four_changes, count)) fails :diverged
-  expect checker.check("A-5", later_on) == :not_covered
+  expect checker.check("A-5", jan_2) == :not_covered
   expect checker.exceptions.changes == known
 }
 
@@ -359,7 +324,7 @@ fn serials(series: Str, count: Size) -> List<Text> {
 test "a supplement has diverged if the register recalled the same serials of another series" {
   count = each(2_114, 4_228, 6_342)
   (lost, kept) = (serials("AAAA", count), serials("LOIR", count))
-  file = build(lost + kept + ["A-1"], [], cutoff)
+  file = build(lost + kept + ["A-1"], [], jan_1)
   var changes = table_for(file, kept.map(number => revoke(number)))
   var checker = Checker.open(file), in_step = Checker.open(file)
   checker.update(table_for(file, lost.map(number => revoke(number))))
@@ -381,7 +346,7 @@ test "a gap hides a divergence until the device asks again" {
   var checker = checker_with([revoke("A-3")])
   expect checker.apply(supplement_of(four_changes, 2)) fails :gap
   expect checker.apply(supplement_of(four_changes, 1)) fails :diverged
-  expect checker.check("A-5", later_on) == :not_covered
+  expect checker.check("A-5", jan_2) == :not_covered
 }
 
 test "an empty supplement of a shorter table can have diverged" {
@@ -390,14 +355,14 @@ test "an empty supplement of a shorter table can have diverged" {
 }
 
 test "a supplement for another file is refused as that, even if it would leave a gap" {
-  var checker = Checker.open(small_file()), changes = Exceptions.new(next_days_file())
-  for change in four_changes { changes.record(change.number, change.status) }
+  var checker = Checker.open(january_file()), changes = Exceptions.new(file_at(jan_2))
+  record_each(edit changes, four_changes)
   download = changes.supplement_after(each(0, 3)).encode()
   expect checker.apply(Supplement.decode(download)) fails :other_file
 }
 
 test "a device that restores its saved table carries on with supplements" {
-  var checker = Checker.open(small_file()), restarted = Checker.open(small_file())
+  var checker = Checker.open(january_file()), restarted = Checker.open(january_file())
   checker.apply(supplement_of(four_changes[..3], 0))
   restarted.update(Exceptions.decode(checker.exceptions.encode()))
   restarted.apply(supplement_of(four_changes, 3))
@@ -437,37 +402,31 @@ test "a supplement isn't taken for a file or a table, nor either of them for a s
   expect Checker.open(download) fails :wrong_kind
   expect Exceptions.new(download) fails :wrong_kind
   expect Exceptions.decode(download) fails :wrong_kind
-  expect Supplement.decode(small_file()) fails :wrong_kind
+  expect Supplement.decode(january_file()) fails :wrong_kind
   expect Supplement.decode(table_of(four_changes).encode()) fails :wrong_kind
 }
 
 // ## Pairs
 
-const february = cutoff + 24h * 31
-const today = february + 12h
-const january_changes = [revoke("A-1"), revoke("A-3"), reinstate("A-5")]
-const february_changes = [revoke("A-2")]
-
-// January's file is the small one.
-fn february_file() -> List<u8> { build(["A-2", "A-3", "A-5"], ["A-1", "A-4"], february) }
+const january_changes = [revoke("A-1"), revoke("A-3"), issue("A-5")]
 
 fn february_checker() -> Checker {
   var checker = Checker.open(february_file())
-  checker.update(table_for(february_file(), february_changes))
+  checker.update(february_table())
   checker
 }
 
 // The answers for A-1 to A-4, which were issued in December, A-5 in January and A-6 in February.
 fn answers(checker: Checker) -> List<Answer> {
-  issued = [earlier, earlier, earlier, earlier, later_on, february + 24h]
+  issued = [dec_31, dec_31, dec_31, dec_31, jan_2, feb_2]
   List.filled_by(6, at => checker.check("A-{at + 1}", issued[at]))
 }
 
 test "a pair with a later file replaces the checker's file and table" {
-  its_table = table_for(february_file(), february_changes)
+  its_table = february_table()
   var checker = checker_with(january_changes)
-  checker.take_pair(february_file(), its_table, today)
-  expect checker.cutoff() == february
+  checker.take_pair(february_file(), its_table, feb_1_noon)
+  expect checker.cutoff() == feb_1
   expect checker.exceptions.encode() == its_table.encode()
   expect answers(checker) == [:revoked, :revoked, :valid, :revoked, :valid, :not_covered]
   expect checker == february_checker()
@@ -475,70 +434,71 @@ test "a pair with a later file replaces the checker's file and table" {
 
 test "after a pair, the old file's changes are refused, and the new file's are taken" {
   var checker = checker_with(january_changes)
-  var changes = table_for(february_file(), february_changes)
-  checker.take_pair(february_file(), changes, today)
+  var changes = february_table()
+  checker.take_pair(february_file(), changes, feb_1_noon)
   expect checker.update(table_of(january_changes)) fails :other_file
   expect checker.apply(supplement_of(january_changes, 0)) fails :other_file
 
   changes.record("A-6", :valid)
   checker.apply(Supplement.decode(changes.supplement_after(1).encode()))
-  expect checker.check("A-6", february + 24h) == :valid
+  expect checker.check("A-6", feb_2) == :valid
 }
 
 fn reason_for_pair(take checker: Checker, file: [u8], its_table: Exceptions) -> Text? {
-  checker.take_pair(file, its_table, today) catch refusal { return "{refusal}" }
+  checker.take_pair(file, its_table, feb_1_noon) catch refusal { return "{refusal}" }
   none
 }
 
 test "a pair with an earlier file is refused as older, unless its table is another file's" {
+  old_table = table_of(january_changes)
   var checker = february_checker()
-  expect checker.take_pair(small_file(), table_of(january_changes), today) fails Mismatch.older_file
-  expect reason_for_pair(checker, small_file(), table_of(january_changes))
+  expect checker.take_pair(january_file(), old_table, feb_1_noon) fails Mismatch.older_file
+  expect reason_for_pair(checker, january_file(), old_table)
     == "the file is older than the one that the checker has"
 
-  other_table = table_for(february_file(), february_changes)
-  expect checker.take_pair(small_file(), other_table, today) fails Mismatch.other_file
-  expect reason_for_pair(checker, small_file(), other_table)
+  expect checker.take_pair(january_file(), february_table(), feb_1_noon) fails Mismatch.other_file
+  expect reason_for_pair(checker, january_file(), february_table())
     == "the exception table was made for another file"
 
-  expect checker.cutoff() == february
+  expect checker.cutoff() == feb_1
   expect answers(checker) == [:revoked, :revoked, :valid, :revoked, :valid, :not_covered]
 }
 
 test "a later file is refused with another file's table, and first of all if it can't be read" {
   file = february_file()
-  (old_table, new_table) = (table_of(january_changes), table_for(file, february_changes))
+  cut_short = file[..file.size - 1]
+  (old_table, new_table) = (table_of(january_changes), february_table())
   var checker = checker_with(january_changes)
-  expect checker.take_pair(file, old_table, today) fails Mismatch.other_file
-  expect checker.take_pair(file[..file.size - 1], new_table, today) fails Unreadable.damaged
-  expect checker.take_pair(file[..file.size - 1], old_table, today) fails Unreadable.damaged
-  expect checker.take_pair(new_table.encode(), new_table, today) fails Unreadable.wrong_kind
+  expect checker.take_pair(file, old_table, feb_1_noon) fails Mismatch.other_file
+  expect checker.take_pair(cut_short, new_table, feb_1_noon) fails Unreadable.damaged
+  expect checker.take_pair(cut_short, old_table, feb_1_noon) fails Unreadable.damaged
+  expect checker.take_pair(new_table.encode(), new_table, feb_1_noon) fails Unreadable.wrong_kind
 
-  expect checker.cutoff() == cutoff
+  expect checker.cutoff() == jan_1
   expect checker.exceptions.encode() == old_table.encode()
-  expect checker.check("A-2", earlier) == :valid
+  expect checker.check("A-2", dec_31) == :valid
 }
 
 test "a different file is refused with the checker's cutoff, and accepted with any later one" {
-  changes = [reinstate("A-5"), revoke("A-2")]
-  rival = build(["A-2"], ["A-1", "A-3", "A-4"], cutoff)
+  changes = [issue("A-5"), revoke("A-2")]
+  rival = build(["A-2"], ["A-1", "A-3", "A-4"], jan_1)
   var checker = checker_with(january_changes)
-  expect checker.take_pair(rival, table_for(rival, changes), today) fails Mismatch.same_cutoff
+  expect checker.take_pair(rival, table_for(rival, changes), feb_1_noon) fails Mismatch.same_cutoff
   expect reason_for_pair(checker, rival, table_for(rival, changes))
     == "the file differs from the checker's but has the same cutoff, so a new file is needed"
-  expect checker.take_pair(rival, table_of(january_changes), today) fails Mismatch.other_file
-  expect checker.check("A-2", earlier) == :valid
+  expect checker.take_pair(rival, table_of(january_changes), feb_1_noon) fails Mismatch.other_file
+  expect checker.check("A-2", dec_31) == :valid
 
-  now = cutoff + each(1s, 1us, 24h * 365_000)
+  now = jan_1 + each(1s, 1us, 24h * 365_000)
   later = build(["A-2"], ["A-1", "A-3", "A-4"], now)
   checker.take_pair(later, table_for(later, changes), now)
-  expect checker.check("A-2", earlier) == :revoked
+  expect checker.check("A-2", dec_31) == :revoked
 }
 
 test "a pair with the checker's own file brings its table up to date, and can be repeated" {
   var checker = checker_with(january_changes[..1])
   for _ in 0..2 {
-    checker.take_pair(small_file(), table_of(january_changes), today)
+    checker.take_pair(january_file(), table_of(january_changes), feb_1_noon)
     expect answers(checker) == [:revoked, :valid, :revoked, :revoked, :valid, :not_covered]
   }
 }
@@ -546,22 +506,22 @@ test "a pair with the checker's own file brings its table up to date, and can be
 test "a pair with the checker's own file can't undo a revocation by a late or diverged table" {
   var checker = checker_with(january_changes)
   late = table_of(january_changes[..each(0, 1, 2)])
-  diverged = table_of([revoke("A-1"), reinstate("A-5"), revoke("A-2"), reinstate("A-6")])
-  expect checker.take_pair(small_file(), late, today) fails Mismatch.out_of_date
-  expect checker.take_pair(small_file(), diverged, today) fails Mismatch.diverged
-  expect checker.check("A-3", earlier) == :revoked
+  diverged = table_of([revoke("A-1"), issue("A-5"), revoke("A-2"), issue("A-6")])
+  expect checker.take_pair(january_file(), late, feb_1_noon) fails Mismatch.out_of_date
+  expect checker.take_pair(january_file(), diverged, feb_1_noon) fails Mismatch.diverged
+  expect checker.check("A-3", dec_31) == :revoked
   expect checker == checker_with(january_changes)
 }
 
 test "a checker that has diverged recovers with a later file, even if its table is empty" {
-  var checker = checker_with([revoke("A-1"), reinstate("A-5")])
+  var checker = checker_with([revoke("A-1"), issue("A-5")])
   expect checker.update(table_of(january_changes)) fails :diverged
 
-  checker.take_pair(february_file(), table_for(february_file(), []), today)
+  checker.take_pair(february_file(), table_for(february_file(), []), feb_1_noon)
   expect answers(checker) == [:revoked, :valid, :valid, :revoked, :valid, :not_covered]
 
-  checker.update(table_for(february_file(), february_changes))
-  expect checker.check("A-2", earlier) == :revoked
+  checker.update(february_table())
+  expect checker.check("A-2", dec_31) == :revoked
 }
 
 // ## Cutoffs in the future
@@ -569,66 +529,63 @@ test "a checker that has diverged recovers with a later file, even if its table 
 const year_2037 = Moment.from_seconds(2_114_380_800)
 
 // January's lists, with the year of their cutoff mistyped.
-fn mistyped_file() -> List<u8> { build(["A-1", "A-2", "A-3"], ["A-4"], year_2037) }
-
-// February's file, if nothing was issued in January.
-fn quiet_file() -> List<u8> { build(["A-2", "A-3"], ["A-1", "A-4"], february) }
+fn mistyped_file() -> List<u8> { file_at(year_2037) }
 
 fn mistyped_table() -> Exceptions { table_for(mistyped_file(), []) }
-fn quiet_table() -> Exceptions { table_for(quiet_file(), february_changes) }
 
 test "a pair with a mistyped cutoff doesn't shut out the next one" {
+  file = mistyped_file()
   var checker = checker_with([revoke("A-1")])
-  expect checker.take_pair(mistyped_file(), mistyped_table(), today) fails Mismatch.future_cutoff
-  expect reason_for_pair(checker, mistyped_file(), mistyped_table())
-    == "the file's cutoff is in the future"
-  expect checker.cutoff() == cutoff
-  expect checker.check("A-1", earlier) == :revoked
+  expect checker.take_pair(file, mistyped_table(), feb_1_noon) fails Mismatch.future_cutoff
+  expect reason_for_pair(checker, file, mistyped_table()) == "the file's cutoff is in the future"
+  expect checker.cutoff() == jan_1
+  expect checker.check("A-1", dec_31) == :revoked
 
-  checker.take_pair(quiet_file(), quiet_table(), today)
-  expect checker.check("A-2", earlier) == :revoked
-  expect checker.check("A-5", february + 10h) == :not_covered
+  checker.take_pair(february_file(), february_table(), feb_1_noon)
+  expect checker.check("A-2", dec_31) == :revoked
+  expect checker.check("A-6", feb_1 + 10h) == :not_covered
 }
 
 test "a pair is accepted from exactly 24 hours before its cutoff" {
-  now = february - 24h
+  (file, now) = (february_file(), feb_1 - 24h)
   var checker = checker_with([revoke("A-1")])
-  expect checker.take_pair(quiet_file(), quiet_table(), now - 1us) fails Mismatch.future_cutoff
-  expect checker.check("A-2", earlier) == :valid
+  expect checker.take_pair(file, february_table(), now - 1us) fails Mismatch.future_cutoff
+  expect checker.check("A-2", dec_31) == :valid
 
-  checker.take_pair(quiet_file(), quiet_table(), now)
-  expect checker.check("A-2", earlier) == :revoked
+  checker.take_pair(file, february_table(), now)
+  expect checker.check("A-2", dec_31) == :revoked
 }
 
 test "only an unreadable file and another file's table are decided before a future cutoff" {
   file = mistyped_file()
-  var checker = Checker.open(small_file())
-  expect checker.take_pair(file, quiet_table(), today) fails Mismatch.other_file
-  expect checker.take_pair(file[..file.size - 1], mistyped_table(), today) fails Unreadable.damaged
+  cut_short = file[..file.size - 1]
+  var checker = Checker.open(january_file())
+  expect checker.take_pair(file, february_table(), feb_1_noon) fails Mismatch.other_file
+  expect checker.take_pair(cut_short, mistyped_table(), feb_1_noon) fails Unreadable.damaged
 
   // Each of these is the checker's own file, has its cutoff, or is older.
   checker = Checker.open(file)
   early = each(file, build(["A-1"], [], year_2037), build(["A-1"], [], year_2037 - 24h))
-  expect checker.take_pair(early, table_for(early, []), today) fails Mismatch.future_cutoff
-  expect checker.take_pair(quiet_file(), quiet_table(), today) fails Mismatch.older_file
+  expect checker.take_pair(early, table_for(early, []), feb_1_noon) fails Mismatch.future_cutoff
+  expect checker.take_pair(february_file(), february_table(), feb_1_noon) fails Mismatch.older_file
 }
 
 test "a device whose clock is far behind refuses its own pair, but still takes a table" {
   its_table = table_of([revoke("A-1")])
-  var checker = Checker.open(small_file())
-  expect checker.take_pair(small_file(), its_table, Moment.epoch()) fails Mismatch.future_cutoff
-  expect checker.check("A-1", earlier) == :valid
+  var checker = Checker.open(january_file())
+  expect checker.take_pair(january_file(), its_table, Moment.epoch()) fails Mismatch.future_cutoff
+  expect checker.check("A-1", dec_31) == :valid
 
   checker.update(its_table)
-  expect checker.take_pair(small_file(), table_of([]), today) fails Mismatch.out_of_date
-  expect checker.check("A-1", earlier) == :revoked
+  expect checker.take_pair(january_file(), table_of([]), feb_1_noon) fails Mismatch.out_of_date
+  expect checker.check("A-1", dec_31) == :revoked
 }
 
 test "a cutoff is judged rightly at both ends of time" {
   first = try Moment.checked_from_micros(-(1 << 59))
   last = try Moment.checked_from_micros(1 << 59)
-  file = build(["A-1", "A-2", "A-3"], ["A-4"], last)
-  var checker = Checker.open(small_file())
+  file = file_at(last)
+  var checker = Checker.open(january_file())
   expect checker.take_pair(file, table_for(file, []), first) fails Mismatch.future_cutoff
 
   checker.take_pair(file, table_for(file, []), last)
@@ -636,36 +593,36 @@ test "a cutoff is judged rightly at both ends of time" {
 }
 
 test "a device that has opened a mistyped file notices, and recovers with a new checker" {
-  expect Checker.open(mistyped_file()).cutoff() - today > 24h
+  expect Checker.open(mistyped_file()).cutoff() - feb_1_noon > 24h
 
-  var fresh = Checker.open(quiet_file())
-  fresh.take_pair(quiet_file(), quiet_table(), today)
-  expect fresh.cutoff() - today <= 24h
-  expect fresh.check("A-2", earlier) == :revoked
-  expect fresh.check("A-5", february + 10h) == :not_covered
+  var fresh = Checker.open(february_file())
+  fresh.take_pair(february_file(), february_table(), feb_1_noon)
+  expect fresh.cutoff() - feb_1_noon <= 24h
+  expect fresh.check("A-2", dec_31) == :revoked
+  expect fresh.check("A-6", feb_1 + 10h) == :not_covered
 }
 
 // ## What README.md leaves to the device
 
 test "a device whose saved table is refused lacks its revocations, until it has the current one" {
-  saved = quiet_table().encode()
-  var checker = Checker.open(quiet_file())
+  saved = february_table().encode()
+  var checker = Checker.open(february_file())
   expect Exceptions.decode(saved[..saved.size - 1]) fails :damaged
   expect checker.update(table_of([revoke("A-1")])) fails :other_file
 
   // The checker can't tell that it has lost a table, so the device has to warn.
-  expect checker == Checker.open(quiet_file())
-  expect checker.check("A-2", earlier) == :valid
+  expect checker == Checker.open(february_file())
+  expect checker.check("A-2", dec_31) == :valid
 
-  checker.update(quiet_table())
-  expect checker.check("A-2", earlier) == :revoked
+  checker.update(february_table())
+  expect checker.check("A-2", dec_31) == :revoked
 }
 
 test "after a rebuild at noon, that day's permits aren't covered until the table names them" {
-  file = build(["A-1", "A-2", "A-3"], ["A-4", "A-5"], cutoff + 12h)
-  end_of_day = cutoff + 24h - 1us
+  file = build(["A-1", "A-2", "A-3"], ["A-4", "A-5"], jan_1 + 12h)
+  end_of_day = jan_2 - 1us
   var checker = Checker.open(file)
-  expect checker.check("A-4", cutoff - 1us) == :revoked
+  expect checker.check("A-4", jan_1 - 1us) == :revoked
   expect checker.check("A-5", end_of_day) == :not_covered
   expect checker.check("A-6", end_of_day) == :not_covered
 
@@ -691,26 +648,26 @@ const second_format_supplement =
 
 test "a file in the first format still gives the right answers" {
   checker = Checker.open(try codec.from_hex(first_format_file))
-  expect checker.cutoff() == cutoff
-  expect numbered("V", 150).all(number => checker.check(number, earlier) == :valid)
-  expect numbered("R", 30).all(number => checker.check(number, earlier) == :revoked)
-  expect checker.check(twins[0].0, earlier) == :valid
-  expect checker.check(twins[0].1, earlier) == :revoked
+  expect checker.cutoff() == jan_1
+  expect numbered("V", 150).all(number => checker.check(number, dec_31) == :valid)
+  expect numbered("R", 30).all(number => checker.check(number, dec_31) == :revoked)
+  expect checker.check(twins[0].0, dec_31) == :valid
+  expect checker.check(twins[0].1, dec_31) == :revoked
 }
 
 test "a table in the first format still applies to its file" {
   var checker = Checker.open(try codec.from_hex(first_format_file))
   checker.update(Exceptions.decode(try codec.from_hex(first_format_table)))
-  expect checker.check("V0", earlier) == :revoked
-  expect checker.check("R0", earlier) == :valid
-  expect checker.check("NEW", cutoff) == :valid
+  expect checker.check("V0", dec_31) == :revoked
+  expect checker.check("R0", dec_31) == :valid
+  expect checker.check("NEW", jan_1) == :valid
 }
 
 test "a supplement in the second format continues its table" {
   var checker = Checker.open(try codec.from_hex(first_format_file))
   checker.update(Exceptions.decode(try codec.from_hex(first_format_table)))
   checker.apply(Supplement.decode(try codec.from_hex(second_format_supplement)))
-  expect checker.check("V1", earlier) == :revoked
+  expect checker.check("V1", dec_31) == :revoked
 }
 
 fn reason_for_supplement_bytes(bytes: [u8]) -> Text? {
@@ -729,13 +686,13 @@ test "a supplement in the first format is refused" {
 }
 
 test "files and tables are still written in the first format" {
-  (file, download) = (small_file(), table_of([revoke("A-1")]).encode())
+  (file, download) = (january_file(), table_of([revoke("A-1")]).encode())
   expect codec.hex(file) == "52564b4601002034d2f66306000101010800000000000800000055f1e6074b1ef0bc"
   expect codec.hex(download) == "52564b580155f1e6074b1ef0bc010103412d31e735470ef56ac8f0"
 
   var checker = Checker.open(file)
   checker.update(Exceptions.decode(download))
-  expect checker.check("A-1", earlier) == :revoked
+  expect checker.check("A-1", dec_31) == :revoked
 }
 
 fn reason_for_table_bytes(bytes: [u8]) -> Text? {
@@ -745,8 +702,8 @@ fn reason_for_table_bytes(bytes: [u8]) -> Text? {
 
 test "a file or a table in a newer format is refused as that, and not as damaged" {
   reason = "the download has format 2, which this version can't read"
-  file = in_format(2, quiet_file())
+  file = in_format(2, february_file())
   expect reason_for_file(file) == reason
-  expect reason_for_pair(checker_with([revoke("A-1")]), file, quiet_table()) == reason
-  expect reason_for_table_bytes(in_format(2, quiet_table().encode())) == reason
+  expect reason_for_pair(checker_with([revoke("A-1")]), file, february_table()) == reason
+  expect reason_for_table_bytes(in_format(2, february_table().encode())) == reason
 }

@@ -1,3 +1,5 @@
+import ./helpers { in_format }
+
 test "a sealed body is read back" (kind: Kind, body: List<u8>) {
   expect open(kind, seal(kind, body)).body == body
 }
@@ -8,9 +10,7 @@ test "one kind isn't taken for the other" {
 }
 
 test "a later version is named" {
-  var bytes = concat(["RVKF", [2], "body"])
-  bytes.put_le64(crc.crc64(0, bytes))
-  expect open(:file, bytes) fails :unknown_version(2)
+  expect open(:file, in_format(2, seal(:file, "body"))) fails :unknown_version(2)
 }
 
 test "any flipped bit is noticed" {

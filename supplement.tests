@@ -1,17 +1,8 @@
-import crc
+import ./helpers { in_format, reinstate, revoke }
 import ./samples { twins }
 
-fn revoke(number: Str) -> Change { Change { number, status: :revoked } }
-fn reinstate(number: Str) -> Change { Change { number, status: :valid } }
-
-fn table_of(changes: [Change]) -> Exceptions {
-  var exceptions = Exceptions { file_id: 7 }
-  for change in changes { exceptions.record(change.number, change.status) }
-  exceptions
-}
-
 test "a supplement holds the changes after its start, and never starts past the table's end" {
-  whole = table_of([revoke("A"), revoke("B"), revoke("B"), reinstate("A")])
+  whole = sample_table([revoke("A"), revoke("B"), revoke("B"), reinstate("A")])
   expect whole.supplement_after(0).changes == whole.changes
   expect whole.supplement_after(1).start == 1
   expect whole.supplement_after(1).changes == [revoke("B"), reinstate("A")]
@@ -39,7 +30,7 @@ test "the checksum tells apart changes that are nearly the same" {
     [revoke(twins[0].1)],
   ]
 
-  checksums = histories.map(changes => table_of(changes).supplement_after(2).checksum_before)
+  checksums = histories.map(changes => sample_table(changes).supplement_after(2).checksum_before)
   expect Set.of(checksums).size == histories.size
 }
 
@@ -80,7 +71,7 @@ fn agreeing_pairs(checksums: [u64], shift: Int) -> Int {
 // random numbers, about 32 pairs agree in those, and 100 would take over 10^15 tries.
 test "orderly disagreements are missed no more often than random ones" (recalls: Recalls) {
   checksums = List.filled_by(512, recall => {
-    whole = table_of(List.filled_by(recalls.size, at => recalls.change(recall, at)))
+    whole = sample_table(List.filled_by(recalls.size, at => recalls.change(recall, at)))
     whole.supplement_after(recalls.size).checksum_before
   })
 
@@ -88,17 +79,16 @@ test "orderly disagreements are missed no more often than random ones" (recalls:
 }
 
 test "a supplement is read back as it was written" (changes: List<Change>, count: Size) {
-  sent = table_of(changes).supplement_after(count)
+  sent = sample_table(changes).supplement_after(count)
   expect Supplement.decode(sent.encode()) == sent
 }
 
-const file_id = [u8(7), 0, 0, 0, 0, 0, 0, 0]
 const no_checksum = [u8(0); 8]
 
 fn decode_body(body: [u8]) -> Supplement { Supplement.decode(envelope.seal(:supplement, body)) }
 
 test "the format, worked by hand" {
-  sent = table_of([revoke("AB"), reinstate("C"), revoke("DE")]).supplement_after(2)
+  sent = sample_table([revoke("AB"), reinstate("C"), revoke("DE")]).supplement_after(2)
   before: u64 = 0xddab_e30d_9a4a_de71  // Another program worked this out, with Python's SipHash.
   body = concat([file_id, [2], before.le_bytes(), [1, 1, 2], "DE"])
   expect sent.encode() == envelope.seal(:supplement, body)
@@ -122,7 +112,6 @@ test "an impossible supplement is refused, even with a good checksum" {
 
 test "a supplement in an earlier or later format is refused, and its version is named" {
   version: u8 = each(1, 3)
-  var bytes = concat(["RVKS", [version], file_id, [0], no_checksum, [0]])
-  bytes.put_le64(crc.crc64(0, bytes))
-  expect Supplement.decode(bytes) fails :unknown_version(version)
+  download = sample_table([]).supplement_after(0).encode()
+  expect Supplement.decode(in_format(version, download)) fails :unknown_version(version)
 }
