@@ -1,8 +1,8 @@
 import codec
 import ./helpers {
-  checker_with, dec_31, feb_1, feb_1_noon, feb_2, february_file, february_table, file_at, in_format,
-  issue, jan_1, jan_2, january_file, record_each, reinstate, revoke, supplement_of, table_for,
-  table_of,
+  checker_with, dec_31, failure_text, feb_1, feb_1_noon, feb_2, february_file, february_table,
+  file_at, in_format, issue, jan_1, jan_2, january_file, record_each, reinstate, revoke,
+  supplement_of, table_for, table_of,
 }
 import ./samples { numbered, twins }
 
@@ -194,42 +194,28 @@ test "a table for another file is neither out of date nor diverged" {
   expect checker.update(changes) fails :other_file
 }
 
-fn reason_for_table(take checker: Checker, later: Exceptions) -> Text? {
-  checker.update(later) catch mismatch { return "{mismatch}" }
-  none
-}
-
 test "each refused table is shown with its own reason" {
-  checker = checker_with([revoke("A-1")])
-  expect reason_for_table(checker, table_of([revoke("A-2")]))
+  var checker = checker_with([revoke("A-1")])
+  expect failure_text(() => checker.update(table_of([revoke("A-2")])))
     == "the exception table disagrees with the one that the checker has, so a new file is needed"
-  expect reason_for_table(checker, table_of([]))
+  expect failure_text(() => checker.update(table_of([])))
     == "the exception table is older than the one that the checker has"
-  expect reason_for_table(checker, Exceptions.new(file_at(jan_2)))
+  expect failure_text(() => checker.update(Exceptions.new(file_at(jan_2))))
     == "the exception table was made for another file"
-}
-
-fn reason_for_file(bytes: [u8]) -> Text? {
-  _ = Checker.open(bytes) catch unreadable { return "{unreadable}" }
-  none
 }
 
 test "each unreadable download is shown with its own reason" {
   file = january_file()
-  expect reason_for_file(table_of([]).encode())
+  expect failure_text(() => Checker.open(table_of([]).encode()))
     == "the download isn't of the kind that was expected"
-  expect reason_for_file(file[..file.size - 1]) == "the download is damaged or incomplete"
-  expect reason_for_file(in_format(2, file))
+  expect failure_text(() => Checker.open(file[..file.size - 1]))
+    == "the download is damaged or incomplete"
+  expect failure_text(() => Checker.open(in_format(2, file)))
     == "the download has format 2, which this version can't read"
 }
 
-fn reason_for_lists(valid: [Str], revoked: [Str]) -> Text? {
-  _ = build(valid, revoked, jan_1) catch conflict { return "{conflict}" }
-  none
-}
-
 test "a conflict is shown with its permit's number" {
-  expect reason_for_lists(["A-1", "A-2", "A-3"], ["A-2", "A-4"])
+  expect failure_text(() => build(["A-1", "A-2", "A-3"], ["A-2", "A-4"], jan_1))
     == "permit A-2 is listed as both valid and revoked"
 }
 
@@ -278,16 +264,11 @@ test "a checker can pass on a supplement, which may overlap what another has" {
   expect second.exceptions.changes == four_changes
 }
 
-fn reason_for_supplement(edit checker: Checker, supplement: Supplement) -> Text? {
-  checker.apply(supplement) catch mismatch { return "{mismatch}" }
-  none
-}
-
 test "a supplement that starts too late leaves a gap, until the checker has caught up" {
   var checker = checker_with(four_changes[..1])
   for count in [2, 4, 9] {
     expect checker.apply(supplement_of(four_changes, count)) fails :gap
-    expect reason_for_supplement(edit checker, supplement_of(four_changes, count))
+    expect failure_text(() => checker.apply(supplement_of(four_changes, count)))
       == "the supplement starts after changes that the checker doesn't have"
   }
 
@@ -444,20 +425,15 @@ test "after a pair, the old file's changes are refused, and the new file's are t
   expect checker.check("A-6", feb_2) == :valid
 }
 
-fn reason_for_pair(take checker: Checker, file: [u8], its_table: Exceptions) -> Text? {
-  checker.take_pair(file, its_table, feb_1_noon) catch refusal { return "{refusal}" }
-  none
-}
-
 test "a pair with an earlier file is refused as older, unless its table is another file's" {
   old_table = table_of(january_changes)
   var checker = february_checker()
   expect checker.take_pair(january_file(), old_table, feb_1_noon) fails Mismatch.older_file
-  expect reason_for_pair(checker, january_file(), old_table)
+  expect failure_text(() => checker.take_pair(january_file(), old_table, feb_1_noon))
     == "the file is older than the one that the checker has"
 
   expect checker.take_pair(january_file(), february_table(), feb_1_noon) fails Mismatch.other_file
-  expect reason_for_pair(checker, january_file(), february_table())
+  expect failure_text(() => checker.take_pair(january_file(), february_table(), feb_1_noon))
     == "the exception table was made for another file"
 
   expect checker.cutoff() == feb_1
@@ -484,7 +460,7 @@ test "a different file is refused with the checker's cutoff, and accepted with a
   rival = build(["A-2"], ["A-1", "A-3", "A-4"], jan_1)
   var checker = checker_with(january_changes)
   expect checker.take_pair(rival, table_for(rival, changes), feb_1_noon) fails Mismatch.same_cutoff
-  expect reason_for_pair(checker, rival, table_for(rival, changes))
+  expect failure_text(() => checker.take_pair(rival, table_for(rival, changes), feb_1_noon))
     == "the file differs from the checker's but has the same cutoff, so a new file is needed"
   expect checker.take_pair(rival, table_of(january_changes), feb_1_noon) fails Mismatch.other_file
   expect checker.check("A-2", dec_31) == :valid
@@ -537,7 +513,8 @@ test "a pair with a mistyped cutoff doesn't shut out the next one" {
   file = mistyped_file()
   var checker = checker_with([revoke("A-1")])
   expect checker.take_pair(file, mistyped_table(), feb_1_noon) fails Mismatch.future_cutoff
-  expect reason_for_pair(checker, file, mistyped_table()) == "the file's cutoff is in the future"
+  expect failure_text(() => checker.take_pair(file, mistyped_table(), feb_1_noon))
+    == "the file's cutoff is in the future"
   expect checker.cutoff() == jan_1
   expect checker.check("A-1", dec_31) == :revoked
 
@@ -670,18 +647,14 @@ test "a supplement in the second format continues its table" {
   expect checker.check("V1", dec_31) == :revoked
 }
 
-fn reason_for_supplement_bytes(bytes: [u8]) -> Text? {
-  _ = Supplement.decode(bytes) catch unreadable { return "{unreadable}" }
-  none
-}
-
 test "a supplement in the first format is refused" {
   hex = each(
     first_format_supplement,
     "52564b530155f1e6074b1ef0bc000000000000000000010103412d31710a50b26a5d6804",
   )
 
-  expect reason_for_supplement_bytes(try codec.from_hex(hex))
+  download = try codec.from_hex(hex)
+  expect failure_text(() => Supplement.decode(download))
     == "the download has format 1, which this version can't read"
 }
 
@@ -695,15 +668,11 @@ test "files and tables are still written in the first format" {
   expect checker.check("A-1", dec_31) == :revoked
 }
 
-fn reason_for_table_bytes(bytes: [u8]) -> Text? {
-  _ = Exceptions.decode(bytes) catch unreadable { return "{unreadable}" }
-  none
-}
-
 test "a file or a table in a newer format is refused as that, and not as damaged" {
   reason = "the download has format 2, which this version can't read"
-  file = in_format(2, february_file())
-  expect reason_for_file(file) == reason
-  expect reason_for_pair(checker_with([revoke("A-1")]), file, february_table()) == reason
-  expect reason_for_table_bytes(in_format(2, february_table().encode())) == reason
+  (file, download) = (in_format(2, february_file()), in_format(2, february_table().encode()))
+  var checker = checker_with([revoke("A-1")])
+  expect failure_text(() => Checker.open(file)) == reason
+  expect failure_text(() => checker.take_pair(file, february_table(), feb_1_noon)) == reason
+  expect failure_text(() => Exceptions.decode(download)) == reason
 }

@@ -66,3 +66,11 @@ pub fn checker_with(changes: [Change]) -> Checker {
 }
 
 pub fn february_table() -> Exceptions { table_for(february_file(), [revoke("A-2")]) }
+
+// ## Failures
+
+// The text that a call's failure is shown as, or none if it succeeds.
+pub fn failure_text<T, E: Shown>(call: fn() -> T fails E) -> Text? {
+  _ = call() catch failure { return "{failure}" }
+  none
+}
