@@ -1,8 +1,7 @@
-import codec
 import ./helpers {
-  checker_with, dec_31, failure_text, feb_1, feb_1_noon, feb_2, february_file, february_table,
-  file_at, in_format, issue, jan_1, jan_2, january_file, record_each, reinstate, revoke,
-  supplement_of, table_for, table_of,
+  checker_with, dec_31, feb_1, feb_1_noon, feb_2, february_file, february_table, file_at,
+  four_changes, issue, jan_1, jan_2, january_file, record_each, reinstate, revoke, supplement_of,
+  table_for, table_of, year_2037,
 }
 import ./samples { numbered, twins }
 
@@ -74,25 +73,6 @@ test "repeats in the larger group cost little" (repeated: Count, doublings: Doub
   allowance = doublings * few.size * 3 / 16
   expect build(longer, few, jan_1).size <= build(many, few, jan_1).size + allowance
   expect build(few, longer, jan_1).size <= build(few, many, jan_1).size + allowance
-}
-
-test "a damaged file is refused" {
-  var file = january_file()
-  file[20] ^= 1
-  expect Checker.open(file) fails :damaged
-}
-
-test "a file or a table that's cut short, or whose end was never written, is refused" {
-  var changes = Exceptions.new(january_file())
-  changes.record("A-1", :revoked)
-  (file, download) = (january_file(), changes.encode())
-
-  for size in 0..file.size { expect Checker.open(file[..size]) fails :damaged }
-  for size in 0..download.size { expect Exceptions.decode(download[..size]) fails :damaged }
-
-  // A download may be given its full size before its bytes arrive.
-  expect Checker.open(file[..20] + List.filled(file.size - 20, u8(0))) fails :damaged
-  expect Exceptions.decode(download[..13] + List.filled(download.size - 13, u8(0))) fails :damaged
 }
 
 test "exceptions revoke, reinstate and cover permits" {
@@ -194,31 +174,6 @@ test "a table for another file is neither out of date nor diverged" {
   expect checker.update(changes) fails :other_file
 }
 
-test "each refused table is shown with its own reason" {
-  var checker = checker_with([revoke("A-1")])
-  expect failure_text(() => checker.update(table_of([revoke("A-2")])))
-    == "the exception table disagrees with the one that the checker has, so a new file is needed"
-  expect failure_text(() => checker.update(table_of([])))
-    == "the exception table is older than the one that the checker has"
-  expect failure_text(() => checker.update(Exceptions.new(file_at(jan_2))))
-    == "the exception table was made for another file"
-}
-
-test "each unreadable download is shown with its own reason" {
-  file = january_file()
-  expect failure_text(() => Checker.open(table_of([]).encode()))
-    == "the download isn't of the kind that was expected"
-  expect failure_text(() => Checker.open(file[..file.size - 1]))
-    == "the download is damaged or incomplete"
-  expect failure_text(() => Checker.open(in_format(2, file)))
-    == "the download has format 2, which this version can't read"
-}
-
-test "a conflict is shown with its permit's number" {
-  expect failure_text(() => build(["A-1", "A-2", "A-3"], ["A-2", "A-4"], jan_1))
-    == "permit A-2 is listed as both valid and revoked"
-}
-
 test "a rebuild with the same cutoff can give the same file, even from other lists" {
   expect build(["A-1", "A-2"], ["A-4"], jan_1) == january_file()
 }
@@ -233,8 +188,6 @@ test "a table for last month's file is refused, even if the register is the same
 }
 
 // ## Supplements
-
-const four_changes = [revoke("A-1"), revoke("A-2"), reinstate("A-1"), issue("A-5")]
 
 test "a supplement brings a checker up to the register's table, and can be repeated" {
   whole = table_of(four_changes)
@@ -268,8 +221,6 @@ test "a supplement that starts too late leaves a gap, until the checker has caug
   var checker = checker_with(four_changes[..1])
   for count in [2, 4, 9] {
     expect checker.apply(supplement_of(four_changes, count)) fails :gap
-    expect failure_text(() => checker.apply(supplement_of(four_changes, count)))
-      == "the supplement starts after changes that the checker doesn't have"
   }
 
   expect checker.check("A-1", dec_31) == :revoked
@@ -361,32 +312,6 @@ test "a change that repeats its permit's status, as no table's does, adds nothin
   expect checker.exceptions == table_of(four_changes[..1])
 }
 
-test "a supplement with any one byte changed, or that's cut short, is refused" {
-  download = table_of(four_changes).supplement_after(2).encode()
-  for at in 0..download.size {
-    expect Supplement.decode(download[..at]) fails :damaged
-
-    for flipped_bits in 1..=255 {
-      var damaged = copy download
-      damaged[at] ^= u8(flipped_bits)
-      if at < 4 {
-        expect Supplement.decode(damaged) fails :wrong_kind
-      } else {
-        expect Supplement.decode(damaged) fails :damaged
-      }
-    }
-  }
-}
-
-test "a supplement isn't taken for a file or a table, nor either of them for a supplement" {
-  download = table_of(four_changes).supplement_after(2).encode()
-  expect Checker.open(download) fails :wrong_kind
-  expect Exceptions.new(download) fails :wrong_kind
-  expect Exceptions.decode(download) fails :wrong_kind
-  expect Supplement.decode(january_file()) fails :wrong_kind
-  expect Supplement.decode(table_of(four_changes).encode()) fails :wrong_kind
-}
-
 // ## Pairs
 
 const january_changes = [revoke("A-1"), revoke("A-3"), issue("A-5")]
@@ -429,12 +354,7 @@ test "a pair with an earlier file is refused as older, unless its table is anoth
   old_table = table_of(january_changes)
   var checker = february_checker()
   expect checker.take_pair(january_file(), old_table, feb_1_noon) fails Mismatch.older_file
-  expect failure_text(() => checker.take_pair(january_file(), old_table, feb_1_noon))
-    == "the file is older than the one that the checker has"
-
   expect checker.take_pair(january_file(), february_table(), feb_1_noon) fails Mismatch.other_file
-  expect failure_text(() => checker.take_pair(january_file(), february_table(), feb_1_noon))
-    == "the exception table was made for another file"
 
   expect checker.cutoff() == feb_1
   expect answers(checker) == [:revoked, :revoked, :valid, :revoked, :valid, :not_covered]
@@ -460,8 +380,6 @@ test "a different file is refused with the checker's cutoff, and accepted with a
   rival = build(["A-2"], ["A-1", "A-3", "A-4"], jan_1)
   var checker = checker_with(january_changes)
   expect checker.take_pair(rival, table_for(rival, changes), feb_1_noon) fails Mismatch.same_cutoff
-  expect failure_text(() => checker.take_pair(rival, table_for(rival, changes), feb_1_noon))
-    == "the file differs from the checker's but has the same cutoff, so a new file is needed"
   expect checker.take_pair(rival, table_of(january_changes), feb_1_noon) fails Mismatch.other_file
   expect checker.check("A-2", dec_31) == :valid
 
@@ -502,8 +420,6 @@ test "a checker that has diverged recovers with a later file, even if its table 
 
 // ## Cutoffs in the future
 
-const year_2037 = Moment.from_seconds(2_114_380_800)
-
 // January's lists, with the year of their cutoff mistyped.
 fn mistyped_file() -> List<u8> { file_at(year_2037) }
 
@@ -513,8 +429,6 @@ test "a pair with a mistyped cutoff doesn't shut out the next one" {
   file = mistyped_file()
   var checker = checker_with([revoke("A-1")])
   expect checker.take_pair(file, mistyped_table(), feb_1_noon) fails Mismatch.future_cutoff
-  expect failure_text(() => checker.take_pair(file, mistyped_table(), feb_1_noon))
-    == "the file's cutoff is in the future"
   expect checker.cutoff() == jan_1
   expect checker.check("A-1", dec_31) == :revoked
 
@@ -606,73 +520,4 @@ test "after a rebuild at noon, that day's permits aren't covered until the table
   checker.update(table_for(file, [revoke("A-5")]))
   expect checker.check("A-5", end_of_day) == :revoked
   expect checker.check("A-6", end_of_day) == :not_covered
-}
-
-// ## Formats
-
-// Downloads outlive the program that made them, so these must never be regenerated.
-const first_format_file =
-  "52564b4601002034d2f6630600010403119e812ae5774fcab5063e7f8b3f698685a60108a148e8c43180048402"
-    + "0851090487000020100208000000000010002001104230303334333736556951557539613571feeaba25fc9f7d"
-
-const first_format_table = "52564b580171feeaba25fc9f7d03010256300002523000034e4557a888d3da3a8be290"
-
-const first_format_supplement =
-  "52564b530171feeaba25fc9f7d035df7c033a7fa3b240101025631979c037833e9ded8"
-
-const second_format_supplement =
-  "52564b530271feeaba25fc9f7d03d542268daeeb45ed01010256312e17401cb0d9ddf5"
-
-test "a file in the first format still gives the right answers" {
-  checker = Checker.open(try codec.from_hex(first_format_file))
-  expect checker.cutoff() == jan_1
-  expect numbered("V", 150).all(number => checker.check(number, dec_31) == :valid)
-  expect numbered("R", 30).all(number => checker.check(number, dec_31) == :revoked)
-  expect checker.check(twins[0].0, dec_31) == :valid
-  expect checker.check(twins[0].1, dec_31) == :revoked
-}
-
-test "a table in the first format still applies to its file" {
-  var checker = Checker.open(try codec.from_hex(first_format_file))
-  checker.update(Exceptions.decode(try codec.from_hex(first_format_table)))
-  expect checker.check("V0", dec_31) == :revoked
-  expect checker.check("R0", dec_31) == :valid
-  expect checker.check("NEW", jan_1) == :valid
-}
-
-test "a supplement in the second format continues its table" {
-  var checker = Checker.open(try codec.from_hex(first_format_file))
-  checker.update(Exceptions.decode(try codec.from_hex(first_format_table)))
-  checker.apply(Supplement.decode(try codec.from_hex(second_format_supplement)))
-  expect checker.check("V1", dec_31) == :revoked
-}
-
-test "a supplement in the first format is refused" {
-  hex = each(
-    first_format_supplement,
-    "52564b530155f1e6074b1ef0bc000000000000000000010103412d31710a50b26a5d6804",
-  )
-
-  download = try codec.from_hex(hex)
-  expect failure_text(() => Supplement.decode(download))
-    == "the download has format 1, which this version can't read"
-}
-
-test "files and tables are still written in the first format" {
-  (file, download) = (january_file(), table_of([revoke("A-1")]).encode())
-  expect codec.hex(file) == "52564b4601002034d2f66306000101010800000000000800000055f1e6074b1ef0bc"
-  expect codec.hex(download) == "52564b580155f1e6074b1ef0bc010103412d31e735470ef56ac8f0"
-
-  var checker = Checker.open(file)
-  checker.update(Exceptions.decode(download))
-  expect checker.check("A-1", dec_31) == :revoked
-}
-
-test "a file or a table in a newer format is refused as that, and not as damaged" {
-  reason = "the download has format 2, which this version can't read"
-  (file, download) = (in_format(2, february_file()), in_format(2, february_table().encode()))
-  var checker = checker_with([revoke("A-1")])
-  expect failure_text(() => Checker.open(file)) == reason
-  expect failure_text(() => checker.take_pair(file, february_table(), feb_1_noon)) == reason
-  expect failure_text(() => Exceptions.decode(download)) == reason
 }

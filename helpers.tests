@@ -14,6 +14,7 @@ pub const jan_2 = jan_1 + 24h
 pub const feb_1 = jan_1 + 24h * 31
 pub const feb_1_noon = feb_1 + 12h
 pub const feb_2 = feb_1 + 24h
+pub const year_2037 = Moment.from_seconds(2_114_380_800)
 
 // ## Changes
 
@@ -22,6 +23,8 @@ pub fn reinstate(number: Str) -> Change { Change { number, status: :valid } }
 
 // A table records a new permit just as it does a reinstated one.
 pub fn issue(number: Str) -> Change { Change { number, status: :valid } }
+
+pub const four_changes = [revoke("A-1"), revoke("A-2"), reinstate("A-1"), issue("A-5")]
 
 pub fn record_each(edit exceptions: Exceptions, changes: [Change]) {
   for change in changes { exceptions.record(change.number, change.status) }
