@@ -57,6 +57,30 @@ test "files and tables are still written in the first format" {
   expect checker.check("A-1", dec_31) == :revoked
 }
 
+test "a supplement whose start takes two bytes is written and read as before" {
+  recall = List.filled_by(129, at => revoke("B-{at + 1}"))
+  download = table_of(recall).supplement_after(128).encode()
+  expect codec.hex(download)
+    == "52564b530255f1e6074b1ef0bc8001269c0331831d9cb6010105422d3132399bd2e00592a08648"
+
+  var behind = checker_with(recall[..127]), checker = checker_with(recall[..128])
+  expect behind.apply(Supplement.decode(download)) fails :gap
+  checker.apply(Supplement.decode(download))
+  expect checker.check("B-129", dec_31) == :revoked
+}
+
+test "a number may be empty or long, and is compared byte for byte" {
+  changes = [revoke(""), revoke("é".repeat(100)), revoke("a-1")]
+  download = table_of(changes).supplement_after(0).encode()
+  expect table_of(changes).encode().size == 232 and download.size == 241
+
+  var checker = Checker.open(january_file())
+  checker.apply(Supplement.decode(download))
+  expect changes.all(change => checker.check(change.number, dec_31) == :revoked)
+  expect checker.check("A-1", dec_31) == :valid
+  expect checker.check("é".repeat(99), jan_1) == :not_covered
+}
+
 // ## Other formats and kinds
 
 test "a supplement in the first format is refused" {
@@ -77,6 +101,18 @@ test "a file or a table in a newer format is refused as that, and not as damaged
   expect failure_text(() => Checker.open(file)) == reason
   expect failure_text(() => checker.take_pair(file, february_table(), feb_1_noon)) == reason
   expect failure_text(() => Exceptions.decode(download)) == reason
+}
+
+test "a table can't be started for a file in a newer format, and damage is decided first" {
+  file = january_file()
+  var newer = in_format(2, file)
+  expect failure_text(() => Exceptions.new(newer))
+    == "the download has format 2, which this version can't read"
+
+  newer[newer.size - 1] ^= u8(1) << each(0..8)
+  expect Exceptions.new(newer) fails :damaged
+  expect Checker.open(newer) fails :damaged
+  expect Exceptions.new(file[..file.size - 1]) fails :damaged
 }
 
 test "a supplement isn't taken for a file or a table, nor either of them for a supplement" {
@@ -124,4 +160,14 @@ test "a supplement with any one byte changed, or that's cut short, is refused" {
       }
     }
   }
+}
+
+test "a table with a false count is refused at once, even with a good checksum" {
+  hex = each(
+    "52564b580155f1e6074b1ef0bcffffffffffffff7f44b874ca33e7972f",  // None of its 2^56 - 1 changes
+    "52564b580155f1e6074b1ef0bc020103412d31ad9d719814154552",      // One of its two
+  )
+
+  download = try codec.from_hex(hex)
+  expect Exceptions.decode(download) fails :damaged
 }

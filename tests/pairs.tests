@@ -60,6 +60,17 @@ test "a checker that has diverged recovers with a later file, even if its table 
   expect checker.check("A-2", dec_31) == :revoked
 }
 
+test "a later pair that lacks a revocation undoes it, until its table has it" {
+  file = file_at(feb_1)
+  var checker = checker_with([revoke("A-1")]), changes = Exceptions.new(file)
+  checker.take_pair(file, changes, feb_1_noon)
+  expect checker.check("A-1", dec_31) == :valid
+
+  changes.record("A-1", :revoked)
+  checker.apply(Supplement.decode(changes.supplement_after(0).encode()))
+  expect checker.check("A-1", dec_31) == :revoked
+}
+
 test "a later file is refused with another file's table, and first of all if it can't be read" {
   file = february_file()
   cut_short = file[..file.size - 1]
@@ -141,6 +152,23 @@ test "a pair is accepted from exactly 24 hours before its cutoff" {
 
   checker.take_pair(file, february_table(), now)
   expect checker.check("A-2", dec_31) == :revoked
+}
+
+test "a cutoff that's mistyped by a day shuts out the right file, until there's a later one" {
+  slip = feb_1_noon + 24h
+  var checker = Checker.open(january_file())
+  checker.take_pair(file_at(slip), table_for(file_at(slip), []), feb_1_noon)
+
+  right = build(["A-2", "A-3"], ["A-1", "A-4"], feb_1)
+  right_table = table_for(right, [revoke("A-2")])
+  expect checker.take_pair(right, right_table, feb_1_noon) fails Mismatch.older_file
+  expect checker.check("A-1", dec_31) == :valid and checker.check("A-2", dec_31) == :valid
+
+  rebuilt = build(["A-2", "A-3"], ["A-1", "A-4"], slip + 1us)
+  its_table = table_for(rebuilt, [revoke("A-2")])
+  expect checker.take_pair(rebuilt, its_table, feb_1_noon) fails Mismatch.future_cutoff
+  checker.take_pair(rebuilt, its_table, feb_1_noon + 1us)
+  expect checker.check("A-1", dec_31) == :revoked and checker.check("A-2", dec_31) == :revoked
 }
 
 test "only an unreadable file and another file's table are decided before a future cutoff" {

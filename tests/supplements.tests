@@ -58,6 +58,19 @@ test "a change that repeats its permit's status, as no table's does, adds nothin
   expect checker.exceptions == table_of(four_changes[..1])
 }
 
+test "another program's supplement that repeats a status can have diverged when it comes again" {
+  // This is [A-1 revoked, A-1 revoked, A-3 revoked], with A-1 written over A-2 in the same way.
+  var download = supplement_of([revoke("A-1"), revoke("A-2"), revoke("A-3")], 0).encode()
+  download[download.size - 14] = '1'
+  arrived = Supplement.decode(in_format(2, download))
+  expect arrived.changes == [revoke("A-1"), revoke("A-1"), revoke("A-3")]
+
+  var checker = Checker.open(january_file())
+  checker.apply(arrived)
+  expect checker.apply(arrived) fails :diverged
+  expect checker.exceptions.changes == [revoke("A-1"), revoke("A-3")]
+}
+
 // ## Supplements that are refused
 
 test "a supplement for another file is refused as that, even if it would leave a gap" {

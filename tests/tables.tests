@@ -1,9 +1,10 @@
 // What a checker does with a whole exception table.
 
 import cascade { Checker, Exceptions, build }
+import codec
 import ../helpers {
   checker_with, dec_31, february_file, february_table, file_at, jan_1, jan_2, january_file,
-  reinstate, revoke, table_for, table_of,
+  reinstate, revoke, supplement_of, table_for, table_of,
 }
 
 test "exceptions revoke, reinstate and cover permits" {
@@ -20,6 +21,21 @@ test "exceptions revoke, reinstate and cover permits" {
   expect checker.check("A-5", jan_1) == :valid
   expect checker.check("A-6", jan_1) == :revoked
   expect checker.check("A-7", jan_1) == :not_covered
+}
+
+test "a change that repeats a status in another program's table is dropped as it's read" {
+  // This is [A-1 revoked, A-1 revoked, A-2 revoked].
+  hex = "52564b580155f1e6074b1ef0bc030103412d310103412d310103412d32ecf3a37133409c45"
+  arrived = Exceptions.decode(try codec.from_hex(hex))
+  expect arrived.changes == [revoke("A-1"), revoke("A-2")]
+  expect codec.hex(arrived.encode())
+    == "52564b580155f1e6074b1ef0bc020103412d310103412d32555d4c88e0e16e7e"
+
+  var checker = Checker.open(january_file())
+  checker.update(arrived)
+  checker.update(arrived)
+  checker.apply(supplement_of([revoke("A-1"), revoke("A-2"), revoke("A-3")], 2))
+  expect checker.check("A-3", dec_31) == :revoked
 }
 
 // ## Tables that are out of date
