@@ -119,7 +119,17 @@ pub fn Exceptions.decode(bytes: [u8]) -> Exceptions fails Unreadable {
 
   claim terminates
 
-  encoding.read_whole(envelope.open(:exceptions, bytes).body, read_table)
+  encoding.read_whole(envelope.open(:exceptions, bytes).body, (edit input) => {
+    var exceptions = empty(encoding.read_word(edit input))
+    read_changes(edit input, edit exceptions)
+    exceptions
+  })
+}
+
+// A table drops a change that repeats its permit's status, which only another program would write.
+Exceptions is HoldsChanges {
+  fn held(self) -> [Change] { @changes }
+  fn hold(edit self, take change: Change) { @record(change.number, change.status) }
 }
 
 pub spec fn table_bytes(file_id: u64, changes: [Change]) -> List<u8> {
@@ -143,33 +153,34 @@ fn write_changes(edit body: List<u8>, changes: [Change]) {
   }
 }
 
-fn read_table(edit input: Cursor) -> Exceptions {
-  claim every sent: Exceptions {
-    if old input.rest == table_bytes(sent.file_id, sent.changes) {
-      succeeds
-        and result.file_id == sent.file_id
-        and result.changes == sent.changes
-        and input.rest.is_empty()
+// A table or a supplement. Changes are read straight into one, since a list in between would make a
+// table slower to read.
+trait HoldsChanges {
+  held(self) -> [Change]
+  hold(edit self, take change: Change)
+}
+
+// Nothing is reserved by the count, so a false one runs out of input before it costs memory.
+fn read_changes<T: HoldsChanges>(edit input: Cursor, edit into: T) {
+  proved require into.held().is_empty()
+  claim every sent: T {
+    if old input.rest == changes_bytes(sent.held()) {
+      succeeds and into.held() == sent.held() and input.rest.is_empty()
     }
   }
 
-  var exceptions = empty(encoding.read_word(edit input))
   count = input.varint_size()
   for at in 0..count {
-    invariant every sent: Exceptions {
-      if old input.rest == table_bytes(sent.file_id, sent.changes) {
-        count == sent.changes.size
-          and exceptions.file_id == sent.file_id
-          and exceptions.changes == sent.changes[..at]
-          and input.rest == sent.changes[at..].flat_map(change_bytes)
+    invariant every sent: T {
+      if old input.rest == changes_bytes(sent.held()) {
+        count == sent.held().size
+          and into.held() == sent.held()[..at]
+          and input.rest == sent.held()[at..].flat_map(change_bytes)
       }
     }
 
-    change = read_change(edit input)
-    exceptions.record(change.number, change.status)
+    into.hold(read_change(edit input))
   }
-
-  exceptions
 }
 
 pub spec fn change_bytes(change: Change) -> List<u8> {

@@ -93,8 +93,17 @@ pub fn Supplement.decode(bytes: [u8]) -> Supplement fails Unreadable {
     file_id = encoding.read_word(edit input)
     start = input.varint_size()
     checksum_before = encoding.read_word(edit input)
-    Supplement { file_id, start, checksum_before, changes: read_changes(edit input) }
+    var supplement = Supplement { file_id, start, checksum_before, changes: [] }
+    read_changes(edit input, edit supplement)
+    supplement
   })
+}
+
+// A supplement keeps every change that it's sent. It can't tell which ones repeat a status without
+// the changes before its start, so those are only dropped when a checker records them.
+Supplement is HoldsChanges {
+  fn held(self) -> [Change] { @changes }
+  fn hold(edit self, take change: Change) { @changes.push(change) }
 }
 
 pub spec fn supplement_bytes(supplement: Supplement) -> List<u8> {
@@ -102,29 +111,4 @@ pub spec fn supplement_bytes(supplement: Supplement) -> List<u8> {
     + leb128.encoding(supplement.start)
     + encoding.word_bytes(supplement.checksum_before)
     + changes_bytes(supplement.changes)
-}
-
-// Nothing is reserved by the count, so a false one runs out of input before it costs memory.
-fn read_changes(edit input: Cursor) -> List<Change> {
-  claim every sent: List<Change> {
-    if old input.rest == changes_bytes(sent) {
-      succeeds and result == sent and input.rest.is_empty()
-    }
-  }
-
-  count = input.varint_size()
-  var found = List<Change>()
-  for at in 0..count {
-    invariant every sent: List<Change> {
-      if old input.rest == changes_bytes(sent) {
-        count == sent.size
-          and found == sent[..at]
-          and input.rest == sent[at..].flat_map(change_bytes)
-      }
-    }
-
-    found.push(read_change(edit input))
-  }
-
-  found
 }
