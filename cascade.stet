@@ -14,7 +14,7 @@ pub module
 // No download can crash a checker.
 must not panic
 
-import ./encoding { File }
+import ./encoding { File, file_id_of }
 import ./envelope
 import ./exceptions { collide, last_status }
 import ./stack
@@ -77,7 +77,7 @@ pub type Checker { file: File, pub readonly exceptions: Exceptions }
 // Careful: this takes any cutoff, even one that's years in the future.
 pub fn Checker.open(bytes: [u8]) -> Checker fails Unreadable {
   claim if succeeds { result.exceptions.changes.is_empty() }
-  claim if succeeds { result.exceptions.file_id == envelope.checksum_of(bytes) }
+  claim if succeeds { result.exceptions.file_id == file_id_of(bytes) }
   claim terminates
 
   file = encoding.read_file(bytes)
@@ -140,7 +140,7 @@ pub fn Checker.apply(edit self, supplement: Supplement) fails Mismatch {
     }
   }
 
-  // Even if the checksum misses a disagreement, the checker loses nothing that it had.
+  // Even if the history hash misses a disagreement, the checker loses nothing that it had.
   claim @exceptions.changes.starts_with(known) and identical(@file, old @file)
   claim if fails { identical(self, old self) }
   claim if fails mismatch { mismatch is :other_file | :out_of_date | :diverged | :gap }
@@ -149,7 +149,7 @@ pub fn Checker.apply(edit self, supplement: Supplement) fails Mismatch {
   start = supplement.start
   if supplement.file_id != @file.id { fail :other_file }
   if start > @exceptions.changes.size { fail :gap }
-  if supplement.checksum_before != @exceptions.checksum_before(start) { fail :diverged }
+  if supplement.checksum_before != @exceptions.hash_before(start) { fail :diverged }
   check_continues(@exceptions.changes[start..], supplement.changes)
 
   overlap = @exceptions.changes.size - start
@@ -165,7 +165,7 @@ pub fn Checker.take_pair(edit self, bytes: [u8], take its_table: Exceptions, now
 
   claim if Checker.open(bytes) fails unreadable { fails Unreadable(same) and same == unreadable }
   claim if Checker.open(bytes) returns opened {
-    if its_table.file_id != envelope.checksum_of(bytes) {
+    if its_table.file_id != file_id_of(bytes) {
       fails Mismatch.other_file
     } else if opened.cutoff() - now > 24h {
       fails Mismatch.future_cutoff

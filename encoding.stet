@@ -17,11 +17,10 @@ import ./bloom { Filter, ProbeCount }
 import ./envelope { Unreadable }
 import ./stack { Stack, Status }
 
-pub data File {
-  id: u64,  // This is its checksum.
-  cutoff: Moment,
-  stack: Stack,
-}
+pub data File { id: u64, cutoff: Moment, stack: Stack }
+
+// Tables and supplements name their file by its id, which is the CRC at the end of its bytes.
+pub spec fn file_id_of(bytes: [u8]) -> Int { envelope.stored_crc(bytes) }
 
 pub fn write_file(cutoff: Moment, filters: Stack) -> List<u8> {
   claim envelope.wraps(result, :file, file_bytes(cutoff, filters))
@@ -42,7 +41,7 @@ pub fn read_file(bytes: [u8]) -> File fails Unreadable {
     }
   }
 
-  claim if succeeds { result.id == envelope.checksum_of(bytes) }
+  claim if succeeds { result.id == file_id_of(bytes) }
 
   contents = envelope.open(:file, bytes)
   read_whole(contents.body, (edit input) => {
@@ -51,7 +50,7 @@ pub fn read_file(bytes: [u8]) -> File fails Unreadable {
     smaller_group = read_status(edit input)
     layers = read_layers(edit input)
     exact = read_exact(edit input)
-    File { id: contents.checksum, cutoff, stack: Stack { smaller_group, layers, exact } }
+    File { id: contents.crc, cutoff, stack: Stack { smaller_group, layers, exact } }
   })
 }
 

@@ -27,7 +27,7 @@ test "the format, worked by hand" {
   expect read_body(body).stack == filters
 }
 
-test "an impossible file is refused, even with a good checksum" {
+test "an impossible file is refused, even with a good CRC" {
   expect read_body(concat([no_time, [0, 0, 0]])).stack.layers.is_empty()
 
   expect read_body(concat([[u8(0x7f); 8], [0, 0, 0]])) fails :damaged  // No such time
@@ -40,7 +40,7 @@ test "an impossible file is refused, even with a good checksum" {
   expect read_body(concat([no_time, [0], [u8(0xff); 7], [0x7f]])) fails :damaged  // 2^56 layers
 }
 
-test "a body that's cut short is refused, even with a good checksum" {
+test "a body that's cut short is refused, even with a good CRC" {
   bytes = write_file(Moment.epoch(), sample_stack())
   body = envelope.open(:file, bytes).body
   for size in 0..body.size { expect read_body(body[..size]) fails :damaged }

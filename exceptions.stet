@@ -3,7 +3,7 @@
 // A table's bytes are inside the wrapping that envelope.stet describes, and its fields are written
 // as in encoding.stet.
 //
-//   8 bytes   the checksum of the file that it belongs to
+//   8 bytes   the id of the file that it belongs to
 //   count     of changes, each a status byte, a size and that many bytes of UTF-8
 
 part supplement
@@ -25,14 +25,14 @@ pub type Exceptions {
   pub readonly file_id: u64,
   pub readonly changes: List<Change> = [],
   latest: Map<Text, Status> = Map(),
-  // The checksum of the first 0, 1, 2… changes, so that a supplement never has to read them.
-  checksums: List<u64> = [0],
+  // The history hash of the first 0, 1, 2… changes, so that a supplement never has to read them.
+  hashes: List<u64> = [0],
 }
   claim every number: Text { @latest.get(number) == last_status(@changes, number) }
   // No change repeats the status that its permit already had.
   claim every at, change in @changes { last_status(@changes[..at], change.number) != change.status }
-  claim @checksums.size == @changes.size + 1
-  claim every count, checksum in @checksums { checksum == checksum_of(@changes[..count]) }
+  claim @hashes.size == @changes.size + 1
+  claim every count, hash in @hashes { hash == history_hash(@changes[..count]) }
 
 // The status that the last change to a permit gave it, if it has any.
 pub spec fn last_status(changes: [Change], number: Str) -> Status? {
@@ -50,10 +50,10 @@ pub fn empty(file_id: u64) -> Exceptions { Exceptions { file_id } }
 // Starts an empty table for a file that `build` made.
 pub fn Exceptions.new(file: [u8]) -> Exceptions fails Unreadable {
   claim if succeeds {
-    result.changes.is_empty() and result.file_id == envelope.checksum_of(file)
+    result.changes.is_empty() and result.file_id == encoding.file_id_of(file)
   }
 
-  empty(envelope.open(:file, file).checksum)
+  empty(envelope.open(:file, file).crc)
 }
 
 // Records that a permit has been revoked, reinstated or newly issued.
@@ -68,7 +68,7 @@ pub fn Exceptions.record(edit self, number: Str, status: Status) {
 
   if @latest.get(number) == status { return }
   change = Change { number, status }
-  @checksums.push(checksum_after(@checksums[@changes.size], change))
+  @hashes.push(hash_after(@hashes[@changes.size], change))
   @changes.push(change)
   @latest[number] = status
 }

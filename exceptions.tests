@@ -32,7 +32,7 @@ test "the format, worked by hand" {
   for size in 0..body.size { expect decode_body(body[..size]) fails :damaged }
 }
 
-test "an impossible table is refused, even with a good checksum" {
+test "an impossible table is refused, even with a good CRC" {
   expect decode_body(concat([file_id, [1, 2, 1], "A"])) fails :damaged   // No such status
   expect decode_body(concat([file_id, [1, 1, 1, 0xff]])) fails :damaged  // Not UTF-8
   expect decode_body(concat([file_id, [0, 1, 1], "A"])) fails :damaged   // A change left over

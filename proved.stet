@@ -3,7 +3,8 @@
 
 import leb128
 import ./cascade { Answer, Change, Checker, Exceptions, Mismatch, Supplement, build }
-import ./envelope { checksum_of, differs_only_at }
+import ./encoding { file_id_of }
+import ./envelope { differs_only_at }
 import ./exceptions { change_bytes, collide, last_status, with_change }
 
 // A file can always be opened, and gives every permit that it was built from the right answer.
@@ -97,8 +98,8 @@ pub proof fn supplements_are_small(whole: Exceptions, count: Int) {
 proof fn sizes_are_short(size: Size) { claim leb128.encoding(size).size <= 9 }
 
 // One copy of a checker downloads a table's supplement, and another gets the whole table. Unless
-// there's a gap, or the checksum misses a disagreement, both fail in the same way or neither does,
-// and they then save the same bytes.
+// there's a gap, or the history hash misses a disagreement, both fail in the same way or neither
+// does, and they then save the same bytes.
 pub fn supplement_acts_as_its_table(checker: Checker, whole: Exceptions, count: Int) -> Bool {
   require count >= 0
   spec start = min(count, whole.changes.size)
@@ -182,11 +183,10 @@ pub fn answer_after_downloads(
   checker.check(number, issued)
 }
 
-// A table that was started for one file is refused by a checker of another, if their checksums
-// differ.
+// A table that was started for one file is refused by a checker of another, if their ids differ.
 pub fn download_for_other_file(file: [u8], other_file: [u8], history: [Change]) {
   claim if Checker.open(file) succeeds and Checker.open(other_file) succeeds {
-    if checksum_of(file) == checksum_of(other_file) { succeeds } else { fails Mismatch.other_file }
+    if file_id_of(file) == file_id_of(other_file) { succeeds } else { fails Mismatch.other_file }
   }
 
   var checker = Checker.open(file)
@@ -275,7 +275,7 @@ pub fn take_pairs(edit checker: Checker, pairs: [Pair]) {
 
 spec fn has_reached(checker: Checker, pair: Pair) -> Bool {
   if Checker.open(pair.file) returns opened {
-    if pair.its_table.file_id == checksum_of(pair.file) and opened.cutoff() - pair.taken_at <= 24h {
+    if pair.its_table.file_id == file_id_of(pair.file) and opened.cutoff() - pair.taken_at <= 24h {
       checker.cutoff() >= opened.cutoff()
     }
   }
@@ -285,13 +285,13 @@ spec fn has_reached(checker: Checker, pair: Pair) -> Bool {
 fn published(file: [u8], history: [Change]) -> List<u8> {
   claim if Checker.open(file) succeeds { succeeds }
   claim if succeeds {
-    Exceptions.decode(result).file_id == checksum_of(file)
+    Exceptions.decode(result).file_id == file_id_of(file)
       and Exceptions.decode(result).changes == recorded(history)
   }
 
   var changes = Exceptions.new(file)
   for at, change in history {
-    invariant changes.file_id == checksum_of(file) and changes.changes == recorded(history[..at])
+    invariant changes.file_id == file_id_of(file) and changes.changes == recorded(history[..at])
 
     changes.record(change.number, change.status)
   }

@@ -3,17 +3,20 @@
 // Its bytes are inside the wrapping that envelope.stet describes, and its fields are written as in
 // encoding.stet.
 //
-//   8 bytes   the checksum of the file that it belongs to
+//   8 bytes   the id of the file that it belongs to
 //   count     of the changes that are left out, which is its start
-//   8 bytes   the checksum of those changes, as `checksum_after` works it out
+//   8 bytes   the history hash of those changes, as `hash_after` works it out
 //   count     of changes, each as in a table
+//
+// The history hash shows whether two tables begin with the same changes. It has nothing to do with
+// the wrapping's CRC, or with a file's id.
 
 part of exceptions
 
 pub type Supplement {
   pub readonly file_id: u64,
   pub readonly start: Size,           // How many of the table's changes are left out
-  pub readonly checksum_before: u64,  // It stands in for those changes.
+  pub readonly checksum_before: u64,  // Their history hash, which stands in for them
   pub readonly changes: List<Change>,
 }
 
@@ -21,7 +24,7 @@ pub type Supplement {
 pub spec fn Supplement.is_end_of(self, whole: Exceptions) -> Bool {
   @file_id == whole.file_id
     and @start <= whole.changes.size
-    and @checksum_before == checksum_of(whole.changes[..@start])
+    and @checksum_before == history_hash(whole.changes[..@start])
     and @changes == whole.changes[@start..]
 }
 
@@ -34,37 +37,37 @@ pub fn Exceptions.supplement_after(self, count: Int) -> Supplement {
   Supplement {
     file_id: @file_id,
     start,
-    checksum_before: @checksum_before(start),
+    checksum_before: @hash_before(start),
     changes: copy @changes[start..],
   }
 }
 
-internal fn Exceptions.checksum_before(self, start: Size) -> u64 {
+internal fn Exceptions.hash_before(self, start: Size) -> u64 {
   require start <= @changes.size
-  claim result == checksum_of(@changes[..start])
+  claim result == history_hash(@changes[..start])
 
-  @checksums[start]
+  @hashes[start]
 }
 
-// Whether two lists differ in their first `count` changes, in a way that the checksum misses.
+// Whether two lists differ in their first `count` changes, in a way that their hashes miss.
 pub spec fn collide(ours: [Change], theirs: [Change], count: Int) -> Bool {
   0 <= count <= min(ours.size, theirs.size)
     and ours[..count] != theirs[..count]
-    and checksum_of(ours[..count]) == checksum_of(theirs[..count])
+    and history_hash(ours[..count]) == history_hash(theirs[..count])
 }
 
-pub spec fn checksum_of(changes: [Change]) -> u64 {
+pub spec fn history_hash(changes: [Change]) -> u64 {
   last = changes.last() else return 0
-  checksum_after(checksum_of(changes[..changes.size - 1]), last)
+  hash_after(history_hash(changes[..changes.size - 1]), last)
 }
 
 // A change is hashed by SipHash-1-3 with a key of zeros, over eight little-endian bytes that hold 1
-// if it's revoked or else 0, and then its number. That's XORed into the checksum so far, which
+// if it's revoked or else 0, and then its number. That's XORed into the hash so far, which
 // SplitMix64's mixer then scrambles. Changing any of this takes a new version of the format.
 //
 // A CRC won't do, since it's linear: a difference that's repeated in each change can cancel out.
 // The mixer is one to one, so changes that two tables agree on never hide an earlier disagreement.
-fn checksum_after(before: u64, change: Change) -> u64 {
+fn hash_after(before: u64, change: Change) -> u64 {
   head = u64(change.status == :revoked)
   splitmix.mix(before ^ siphash.siphash13([0; 16], head, change.number))
 }

@@ -11,7 +11,7 @@ test "a supplement holds the changes after its start, and never starts past the 
   expect at_end.start == 3 and at_end.changes.is_empty()
 }
 
-test "the checksum tells apart changes that are nearly the same" {
+test "the history hash tells apart changes that are nearly the same" {
   histories: List<List<Change>> = [
     [],
     [reinstate("")],
@@ -30,8 +30,8 @@ test "the checksum tells apart changes that are nearly the same" {
     [revoke(twins[0].1)],
   ]
 
-  checksums = histories.map(changes => sample_table(changes).supplement_after(2).checksum_before)
-  expect Set.of(checksums).size == histories.size
+  hashes = histories.map(changes => sample_table(changes).supplement_after(2).checksum_before)
+  expect Set.of(hashes).size == histories.size
 }
 
 type Way = series | first_serial | statuses | order
@@ -55,11 +55,11 @@ fn Recalls.change(self, recall: Int, at: Int) -> Change {
   if @way == :statuses and is_picked { reinstate(number) } else { revoke(number) }
 }
 
-// How many pairs of checksums have the same 12 bits, from `shift` up.
-fn agreeing_pairs(checksums: [u64], shift: Int) -> Int {
+// How many pairs of hashes have the same 12 bits, from `shift` up.
+fn agreeing_pairs(hashes: [u64], shift: Int) -> Int {
   var seen = [0; 4_096], pairs = 0
-  for checksum in checksums {
-    edit count = seen[Int((checksum >> shift) & 0xfff)]
+  for hash in hashes {
+    edit count = seen[Int((hash >> shift) & 0xfff)]
     pairs += count
     count += 1
   }
@@ -70,12 +70,12 @@ fn agreeing_pairs(checksums: [u64], shift: Int) -> Int {
 // No test can see one miss in 2^64, so this counts the misses of 12 bits at a time. Among 512
 // random numbers, about 32 pairs agree in those, and 100 would take over 10^15 tries.
 test "orderly disagreements are missed no more often than random ones" (recalls: Recalls) {
-  checksums = List.filled_by(512, recall => {
+  hashes = List.filled_by(512, recall => {
     whole = sample_table(List.filled_by(recalls.size, at => recalls.change(recall, at)))
     whole.supplement_after(recalls.size).checksum_before
   })
 
-  for shift in 0..=52 by 4 { expect agreeing_pairs(checksums, shift) < 100 }
+  for shift in 0..=52 by 4 { expect agreeing_pairs(hashes, shift) < 100 }
 }
 
 test "a supplement is read back as it was written" (changes: List<Change>, count: Size) {
@@ -83,7 +83,7 @@ test "a supplement is read back as it was written" (changes: List<Change>, count
   expect Supplement.decode(sent.encode()) == sent
 }
 
-const no_checksum = [u8(0); 8]
+const no_hash = [u8(0); 8]
 
 fn decode_body(body: [u8]) -> Supplement { Supplement.decode(envelope.seal(:supplement, body)) }
 
@@ -97,8 +97,8 @@ test "the format, worked by hand" {
   for size in 0..body.size { expect decode_body(body[..size]) fails :damaged }
 }
 
-test "an impossible supplement is refused, even with a good checksum" {
-  head = concat([file_id, [0], no_checksum])
+test "an impossible supplement is refused, even with a good CRC" {
+  head = concat([file_id, [0], no_hash])
   expect decode_body(concat([head, [1, 1, 1], "A"])).changes == [revoke("A")]
 
   expect decode_body(concat([head, [1, 2, 1], "A"])) fails :damaged         // No such status
@@ -107,7 +107,7 @@ test "an impossible supplement is refused, even with a good checksum" {
   expect decode_body(concat([head, [u8(0xff); 7], [0x7f]])) fails :damaged  // 2^56 changes
 
   too_late = concat([[u8(0xff); 9], [1]])  // A start of 2^64 - 1
-  expect decode_body(concat([file_id, too_late, no_checksum, [0]])) fails :damaged
+  expect decode_body(concat([file_id, too_late, no_hash, [0]])) fails :damaged
 }
 
 test "a supplement in an earlier or later format is refused, and its version is named" {

@@ -162,7 +162,7 @@ test "a supplement with any one byte changed, or that's cut short, is refused" {
   }
 }
 
-test "a table with a false count is refused at once, even with a good checksum" {
+test "a table with a false count is refused at once, even with a good CRC" {
   hex = each(
     "52564b580155f1e6074b1ef0bcffffffffffffff7f44b874ca33e7972f",  // None of its 2^56 - 1 changes
     "52564b580155f1e6074b1ef0bc020103412d31ad9d719814154552",      // One of its two

@@ -49,7 +49,7 @@ test "a device that restores its saved table carries on with supplements" {
 }
 
 test "a change that repeats its permit's status, as no table's does, adds nothing" {
-  // This is the supplement after 1, with A-1 written over A-2 and its checksum mended.
+  // This is the supplement after 1, with A-1 written over A-2 and its CRC mended.
   var download = table_of(four_changes[..2]).supplement_after(1).encode()
   download[download.size - 9] = '1'
 
