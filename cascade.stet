@@ -2,10 +2,11 @@
 //
 //     file = cascade.build(valid, revoked, cutoff)     // At the register
 //     checker = cascade.Checker.open(file)             // On the inspector's device
-//     checker.update(cascade.Exceptions.decode(bytes))
+//     answer = checker.check("PERMIT-1042", issued)
+//
+//     checker.update(cascade.Exceptions.decode(bytes)) // The changes since the file was built
 //     checker.apply(cascade.Supplement.decode(more))   // Just the changes that it lacks
 //     checker.take_pair(next_file, its_table, now)     // A file and its table, in one step
-//     answer = checker.check("PERMIT-1042", issued)
 //
 // A permit's number is any text, and is compared byte for byte.
 
@@ -28,35 +29,7 @@ pub type Unreadable = envelope.Unreadable
 
 pub type Answer = valid | revoked | not_covered
 
-// Why a checker refused an exception table, a supplement or a pair. It's always safe to ignore
-// `out_of_date`. After `diverged` or `same_cutoff`, the checker may miss revocations until it has a
-// new file. Only a supplement can leave a `gap`, and the device should then ask again from its own
-// count. Only a pair can have an `older_file`, the `same_cutoff` or a `future_cutoff`. After the
-// last, either the device's clock or the file is wrong, and the checker may miss revocations.
-pub type Mismatch =
-  | other_file
-  | out_of_date
-  | diverged
-  | gap
-  | older_file
-  | same_cutoff
-  | future_cutoff
-
-Mismatch is Shown {
-  fn text(self) -> Text {
-    match self {
-      :other_file => "the exception table was made for another file"
-      :out_of_date => "the exception table is older than the one that the checker has"
-      :diverged =>
-        "the exception table disagrees with the one that the checker has, so a new file is needed"
-      :gap => "the supplement starts after changes that the checker doesn't have"
-      :older_file => "the file is older than the one that the checker has"
-      :same_cutoff =>
-        "the file differs from the checker's but has the same cutoff, so a new file is needed"
-      :future_cutoff => "the file's cutoff is in the future"
-    }
-  }
-}
+// ## Building a file, and checking permits
 
 // Returns the file for checkers to download. Between them, the two lists have to hold every permit
 // that was issued before `cutoff`. Their order doesn't matter.
@@ -87,6 +60,69 @@ pub fn Checker.open(bytes: [u8]) -> Checker fails Unreadable {
 // The file covers the permits that were issued before this.
 pub fn Checker.cutoff(self) -> Moment { @file.cutoff }
 
+// Returns the status of the permit that has this number and was issued at this time. If only the
+// date is known, pass the last moment of that day.
+//
+// Careful: this can't spot a forgery. A number that was never issued may be called valid.
+pub fn Checker.check(self, number: Str, issued: Moment) -> Answer {
+  spec changed_to = last_status(@exceptions.changes, number)
+
+  claim if changed_to == :valid { result == :valid }
+  claim if changed_to == :revoked { result == :revoked }
+  claim (result == :not_covered) == (changed_to is none and issued >= @cutoff())
+  claim if changed_to is none and issued < @cutoff() {
+    (result == :revoked) == (@file.stack.status(number) == :revoked)
+  }
+
+  claim never allocates
+  claim terminates
+
+  if @exceptions.status(number) is some(status) { return answer_for(status) }
+  if issued >= @file.cutoff { return :not_covered }
+  answer_for(@file.stack.status(number))
+}
+
+table answer_for(status: Status) -> Answer {
+  :valid   => :valid
+  :revoked => :revoked
+}
+
+// ## Keeping a checker up to date
+
+// Why a checker refused a table, a supplement or a pair. A refusal changes nothing, and README.md
+// says what a device does about each.
+pub type Mismatch =
+  // The table or supplement wasn't made for the checker's file, or for the file in its pair.
+  | other_file
+  // The table has just the first few of the checker's changes, or none, so it's safe to ignore.
+  | out_of_date
+  // The table and the checker's have different changes at some position, so a new file is needed.
+  | diverged
+  // The supplement starts after more changes than the checker has.
+  | gap
+  // The pair's file has an earlier cutoff than the checker's.
+  | older_file
+  // The pair's file differs from the checker's but has its cutoff, so they can't be put in order.
+  | same_cutoff
+  // The pair's cutoff is over 24 hours after the time given, so the file or the clock is wrong.
+  | future_cutoff
+
+Mismatch is Shown {
+  fn text(self) -> Text {
+    match self {
+      :other_file => "the exception table was made for another file"
+      :out_of_date => "the exception table is older than the one that the checker has"
+      :diverged =>
+        "the exception table disagrees with the one that the checker has, so a new file is needed"
+      :gap => "the supplement starts after changes that the checker doesn't have"
+      :older_file => "the file is older than the one that the checker has"
+      :same_cutoff =>
+        "the file differs from the checker's but has the same cutoff, so a new file is needed"
+      :future_cutoff => "the file's cutoff is in the future"
+    }
+  }
+}
+
 // Takes a later exception table for the same file. It's fine to skip tables, or to repeat the last.
 pub fn Checker.update(edit self, take later: Exceptions) fails Mismatch {
   claim succeeds
@@ -114,7 +150,7 @@ pub fn Checker.update(edit self, take later: Exceptions) fails Mismatch {
   claim if fails mismatch { mismatch is :other_file | :out_of_date | :diverged }
 
   if later.file_id != @file.id { fail :other_file }
-  check_continues(@exceptions.changes, later.changes)
+  fail_unless_continued(@exceptions.changes, later.changes)
   @exceptions = later
 }
 
@@ -150,11 +186,25 @@ pub fn Checker.apply(edit self, supplement: Supplement) fails Mismatch {
   if supplement.file_id != @file.id { fail :other_file }
   if start > @exceptions.changes.size { fail :gap }
   if supplement.checksum_before != @exceptions.hash_before(start) { fail :diverged }
-  check_continues(@exceptions.changes[start..], supplement.changes)
+  fail_unless_continued(@exceptions.changes[start..], supplement.changes)
 
   overlap = @exceptions.changes.size - start
   @exceptions.record_all(supplement.changes[overlap..])
 }
+
+// Fails unless `later` begins with all of `known`, since it could otherwise undo a revocation.
+fn fail_unless_continued(known: [Change], later: [Change]) fails Mismatch {
+  if later.starts_with(known) { return }
+  if known.starts_with(later) { fail :out_of_date }
+  fail :diverged
+}
+
+// How far a pair's cutoff may be ahead of the device's time. A checker's cutoff never moves back,
+// so one that's mistyped as years ahead would shut out every real file. The margin allows for a
+// clock that's a little behind.
+//
+// The claims give the figure themselves, so that they'd fail if this were changed by mistake.
+const max_cutoff_lead = 24h
 
 // Takes a file and its whole table together. A file with a later cutoff replaces all that the
 // checker has. With the checker's own file, this does what `update` would with the table. `now`
@@ -184,10 +234,8 @@ pub fn Checker.take_pair(edit self, bytes: [u8], take its_table: Exceptions, now
     }
   }
 
-  // No accepted pair leaves the cutoff more than 24 hours ahead of the device.
-  claim if succeeds {
-    @cutoff().micros() <= now.micros() + 24 * 60 * 60 * 1_000_000
-  }
+  // Even if the order above is wrong, no accepted pair leaves the cutoff over a day ahead.
+  claim if succeeds { @cutoff() - now <= 24h }
 
   // The cutoff never moves back, and until it moves on, the checker loses nothing that it had.
   claim @cutoff() > (old self).cutoff()
@@ -197,7 +245,7 @@ pub fn Checker.take_pair(edit self, bytes: [u8], take its_table: Exceptions, now
 
   file = encoding.read_file(bytes)
   if its_table.file_id != file.id { fail Mismatch.other_file }
-  if file.cutoff - now > 24h { fail Mismatch.future_cutoff }
+  if file.cutoff - now > max_cutoff_lead { fail Mismatch.future_cutoff }
   if file.cutoff < @file.cutoff { fail Mismatch.older_file }
 
   if file.cutoff > @file.cutoff {
@@ -208,38 +256,4 @@ pub fn Checker.take_pair(edit self, bytes: [u8], take its_table: Exceptions, now
   } else {
     fail Mismatch.same_cutoff
   }
-}
-
-// A table that's older, or was started afresh, could undo a revocation.
-fn check_continues(known: [Change], later: [Change]) fails Mismatch {
-  if later.starts_with(known) { return }
-  if known.starts_with(later) { fail :out_of_date }
-  fail :diverged
-}
-
-// Returns the status of the permit that has this number and was issued at this time. If only the
-// date is known, pass the last moment of that day.
-//
-// Careful: this can't spot a forgery. A number that was never issued may be called valid.
-pub fn Checker.check(self, number: Str, issued: Moment) -> Answer {
-  spec changed_to = last_status(@exceptions.changes, number)
-
-  claim if changed_to == :valid { result == :valid }
-  claim if changed_to == :revoked { result == :revoked }
-  claim (result == :not_covered) == (changed_to is none and issued >= @cutoff())
-  claim if changed_to is none and issued < @cutoff() {
-    (result == :revoked) == (@file.stack.status(number) == :revoked)
-  }
-
-  claim never allocates
-  claim terminates
-
-  if @exceptions.status(number) is some(status) { return answer_for(status) }
-  if issued >= @file.cutoff { return :not_covered }
-  answer_for(@file.stack.status(number))
-}
-
-table answer_for(status: Status) -> Answer {
-  :valid   => :valid
-  :revoked => :revoked
 }
