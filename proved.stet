@@ -131,8 +131,9 @@ pub fn ask_with_own_count(edit checker: Checker, whole: Exceptions) {
   checker.apply(Supplement.decode(download))
 }
 
-// The table as it stood once `made` changes had been made, or its supplement after some count.
-pub data Download { made: Size, supplement_after: Size? = none }
+// The table as it stood once `made` changes had been made. If some are to be left out, it's that
+// table's supplement instead.
+pub data Download { made: Size, left_out: Size? = none }
 
 // The register makes the changes in `history`, and publishes a table after each. A checker then
 // downloads some of those or their supplements, in any order.
@@ -150,18 +151,11 @@ pub fn answer_after_downloads(
   issued: Moment,
 ) -> Answer {
   require every download in downloads { download.made <= history.size }
-  spec changed_to = last_status(history[..newest(history, downloads)], number)
+  spec received = history[..newest(history, downloads)]
 
   claim fails == valid.any(each => revoked.has(each))
-  claim if succeeds and changed_to == :valid { result == :valid }
-  claim if succeeds and changed_to == :revoked { result == :revoked }
-  claim if succeeds and changed_to is none {
-    if issued >= cutoff {
-      result == :not_covered
-    } else {
-      (if valid.has(number) { result == :valid })
-        and (if revoked.has(number) { result == :revoked })
-    }
+  claim if succeeds {
+    is_right_answer(result, valid, revoked, cutoff, received, number, issued)
   }
 
   file = build(valid, revoked, cutoff)
@@ -172,7 +166,7 @@ pub fn answer_after_downloads(
     proof later_tables_continue(history, download.made, newest(history, downloads[..at]))
     proof later_tables_continue(history, newest(history, downloads[..at]), download.made)
     whole = Exceptions.decode(published(file, history[..download.made]))
-    if download.supplement_after is some(count) {
+    if download.left_out is some(count) {
       arrived = Supplement.decode(whole.supplement_after(count).encode())
       checker.apply(arrived) catch :out_of_date | :gap {}
     } else {
@@ -225,18 +219,10 @@ pub fn answer_after_pair(
   issued: Moment,
 ) -> Answer {
   require checker.cutoff() < cutoff and cutoff - now <= 24h
-  spec changed_to = last_status(history, number)
 
   claim fails == valid.any(each => revoked.has(each))
-  claim if succeeds and changed_to == :valid { result == :valid }
-  claim if succeeds and changed_to == :revoked { result == :revoked }
-  claim if succeeds and changed_to is none {
-    if issued >= cutoff {
-      result == :not_covered
-    } else {
-      (if valid.has(number) { result == :valid })
-        and (if revoked.has(number) { result == :revoked })
-    }
+  claim if succeeds {
+    is_right_answer(result, valid, revoked, cutoff, history, number, issued)
   }
 
   file = build(valid, revoked, cutoff)
@@ -245,7 +231,7 @@ pub fn answer_after_pair(
   }
 
   checker.take_pair(file, Exceptions.decode(published(file, history)), now)
-  prove if changed_to is none {
+  prove if last_status(history, number) is none {
     checker.check(number, issued) == Checker.open(file).check(number, issued)
   }
 
@@ -281,6 +267,25 @@ spec fn has_reached(checker: Checker, pair: Pair) -> Bool {
   }
 }
 
+// Whether an answer is right for a file of these lists, once the changes in `history` are known.
+spec fn is_right_answer(
+  answer: Answer,
+  valid: [Str],
+  revoked: [Str],
+  cutoff: Moment,
+  history: [Change],
+  number: Str,
+  issued: Moment,
+) -> Bool {
+  match last_status(history, number) {
+    some(:valid) => answer == :valid
+    some(:revoked) => answer == :revoked
+    none if issued >= cutoff => answer == :not_covered
+    none => (if valid.has(number) { answer == :valid })
+      and (if revoked.has(number) { answer == :revoked })
+  }
+}
+
 // The table that the register publishes once it has made these changes.
 fn published(file: [u8], history: [Change]) -> List<u8> {
   claim if Checker.open(file) succeeds { succeeds }
@@ -303,26 +308,22 @@ fn published(file: [u8], history: [Change]) -> List<u8> {
 spec fn newest(history: [Change], downloads: [Download]) -> Int {
   require every download in downloads { download.made <= history.size }
   claim every download in downloads {
-    if download.supplement_after is none { download.made <= result }
+    if download.left_out is none { download.made <= result }
   }
 
   claim result == 0 or any download in downloads { download.made == result }
 
   last = downloads.last() else return 0
   before = newest(history, downloads[..downloads.size - 1])
-  if leaves_gap(
-    recorded(history[..before]),
-    recorded(history[..last.made]),
-    last.supplement_after,
-  ) {
+  if leaves_gap(recorded(history[..before]), recorded(history[..last.made]), last.left_out) {
     before
   } else {
     max(before, last.made)
   }
 }
 
-spec fn leaves_gap(known: [Change], whole: [Change], supplement_after: Size?) -> Bool {
-  supplement_after is some(count) and min(count, whole.size) > known.size
+spec fn leaves_gap(known: [Change], whole: [Change], left_out: Size?) -> Bool {
+  left_out is some(count) and min(count, whole.size) > known.size
 }
 
 // What a table keeps of a history.

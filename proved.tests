@@ -23,8 +23,8 @@ test answer_after {
 }
 
 test "a supplement counts once it leaves no gap" {
-  first = Download { made: 1, supplement_after: 0 }
-  second = Download { made: 2, supplement_after: 1 }
+  first = Download { made: 1, left_out: 0 }
+  second = Download { made: 2, left_out: 1 }
   expect answer_for([second]) == :not_covered
   expect answer_for([second, first]) == :valid
   expect answer_for([second, first, second, first]) == :revoked
