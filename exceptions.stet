@@ -197,9 +197,3 @@ fn read_change(edit input: Cursor) -> Change {
   status = encoding.read_status(edit input)
   Change { number: encoding.read_number(edit input), status }
 }
-
-// A table is read back as it was written.
-pub proof fn tables_read_back(sent: Exceptions) {
-  claim Exceptions.decode(sent.encode()).file_id == sent.file_id
-  claim Exceptions.decode(sent.encode()).changes == sent.changes
-}

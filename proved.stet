@@ -1,11 +1,16 @@
 // The rules that span several calls, from the register's lists to an inspector's answer. This file
 // is only here for its proofs, and makes the same calls that a user would.
+//
+// Each `pub` function is a rule, and the comment above it says which. A helper that only one rule
+// needs comes right after it.
 
 import leb128
 import ./cascade { Answer, Change, Checker, Exceptions, Mismatch, Supplement, build }
 import ./encoding { file_id_of }
 import ./envelope { differs_only_at }
 import ./exceptions { change_bytes, collide, last_status, with_change }
+
+// ## Files
 
 // A file can always be opened, and gives every permit that it was built from the right answer.
 pub proof fn known_permits_get_the_right_answer(
@@ -62,22 +67,25 @@ pub proof fn dates_get_no_wrong_answer(
   }
 }
 
-// A file, a table or a supplement is refused if any one of its bytes has changed.
-pub proof fn damage_is_refused(bytes: [u8], damaged: [u8], at: Size) {
-  require differs_only_at(bytes, damaged, at)
-  claim if Checker.open(bytes) succeeds { Checker.open(damaged) fails }
-  claim if Exceptions.decode(bytes) succeeds { Exceptions.decode(damaged) fails }
-  claim if Supplement.decode(bytes) succeeds { Supplement.decode(damaged) fails }
+// ## Tables
 
-  // A file is read through its envelope.
-  envelope.one_wrong_byte_shows(bytes, damaged, at, :file)
-
-  // So is a table.
-  envelope.one_wrong_byte_shows(bytes, damaged, at, :exceptions)
-
-  // And so is a supplement.
-  envelope.one_wrong_byte_shows(bytes, damaged, at, :supplement)
+// A table is read back as it was written.
+pub proof fn tables_read_back(sent: Exceptions) {
+  claim Exceptions.decode(sent.encode()).file_id == sent.file_id
+  claim Exceptions.decode(sent.encode()).changes == sent.changes
 }
+
+// A table that was started for one file is refused by a checker of another, if their ids differ.
+pub fn download_for_other_file(file: [u8], other_file: [u8], history: [Change]) {
+  claim if Checker.open(file) succeeds and Checker.open(other_file) succeeds {
+    if file_id_of(file) == file_id_of(other_file) { succeeds } else { fails Mismatch.other_file }
+  }
+
+  var checker = Checker.open(file)
+  checker.update(Exceptions.decode(published(other_file, history)))
+}
+
+// ## Supplements
 
 // A supplement holds the changes after its start, and takes at most 64 bytes more than they do.
 pub proof fn supplements_are_small(whole: Exceptions, count: Int) {
@@ -131,6 +139,8 @@ pub fn ask_with_own_count(edit checker: Checker, whole: Exceptions) {
   checker.apply(Supplement.decode(download))
 }
 
+// ## Tables and supplements in any order
+
 // The table as it stood once `made` changes had been made. If some are to be left out, it's that
 // table's supplement instead.
 pub data Download { made: Size, left_out: Size? = none }
@@ -177,15 +187,35 @@ pub fn answer_after_downloads(
   checker.check(number, issued)
 }
 
-// A table that was started for one file is refused by a checker of another, if their ids differ.
-pub fn download_for_other_file(file: [u8], other_file: [u8], history: [Change]) {
-  claim if Checker.open(file) succeeds and Checker.open(other_file) succeeds {
-    if file_id_of(file) == file_id_of(other_file) { succeeds } else { fails Mismatch.other_file }
+// How many changes had been made by the newest of the downloads that left no gap.
+spec fn newest(history: [Change], downloads: [Download]) -> Int {
+  require every download in downloads { download.made <= history.size }
+  claim every download in downloads {
+    if download.left_out is none { download.made <= result }
   }
 
-  var checker = Checker.open(file)
-  checker.update(Exceptions.decode(published(other_file, history)))
+  claim result == 0 or any download in downloads { download.made == result }
+
+  last = downloads.last() else return 0
+  before = newest(history, downloads[..downloads.size - 1])
+  if leaves_gap(recorded(history[..before]), recorded(history[..last.made]), last.left_out) {
+    before
+  } else {
+    max(before, last.made)
+  }
 }
+
+spec fn leaves_gap(known: [Change], whole: [Change], left_out: Size?) -> Bool {
+  left_out is some(count) and min(count, whole.size) > known.size
+}
+
+proof fn later_tables_continue(history: [Change], earlier: Int, later: Int) {
+  claim if 0 <= earlier <= later <= history.size {
+    recorded(history[..earlier]).is_prefix_of(recorded(history[..later]))
+  }
+}
+
+// ## Pairs
 
 // A checker that has accepted a pair can't be told from a new one that was given the same file and
 // table, whatever it had before. So it never answers from one file with another file's table.
@@ -267,6 +297,27 @@ spec fn has_reached(checker: Checker, pair: Pair) -> Bool {
   }
 }
 
+// ## Damage
+
+// A file, a table or a supplement is refused if any one of its bytes has changed.
+pub proof fn damage_is_refused(bytes: [u8], damaged: [u8], at: Size) {
+  require differs_only_at(bytes, damaged, at)
+  claim if Checker.open(bytes) succeeds { Checker.open(damaged) fails }
+  claim if Exceptions.decode(bytes) succeeds { Exceptions.decode(damaged) fails }
+  claim if Supplement.decode(bytes) succeeds { Supplement.decode(damaged) fails }
+
+  // A file is read through its envelope.
+  envelope.one_wrong_byte_shows(bytes, damaged, at, :file)
+
+  // So is a table.
+  envelope.one_wrong_byte_shows(bytes, damaged, at, :exceptions)
+
+  // And so is a supplement.
+  envelope.one_wrong_byte_shows(bytes, damaged, at, :supplement)
+}
+
+// ## What several rules share
+
 // Whether an answer is right for a file of these lists, once the changes in `history` are known.
 spec fn is_right_answer(
   answer: Answer,
@@ -304,38 +355,10 @@ fn published(file: [u8], history: [Change]) -> List<u8> {
   changes.encode()
 }
 
-// How many changes had been made by the newest of the downloads that left no gap.
-spec fn newest(history: [Change], downloads: [Download]) -> Int {
-  require every download in downloads { download.made <= history.size }
-  claim every download in downloads {
-    if download.left_out is none { download.made <= result }
-  }
-
-  claim result == 0 or any download in downloads { download.made == result }
-
-  last = downloads.last() else return 0
-  before = newest(history, downloads[..downloads.size - 1])
-  if leaves_gap(recorded(history[..before]), recorded(history[..last.made]), last.left_out) {
-    before
-  } else {
-    max(before, last.made)
-  }
-}
-
-spec fn leaves_gap(known: [Change], whole: [Change], left_out: Size?) -> Bool {
-  left_out is some(count) and min(count, whole.size) > known.size
-}
-
 // What a table keeps of a history.
 spec fn recorded(history: [Change]) -> [Change] {
   claim every number: Text { last_status(result, number) == last_status(history, number) }
 
   last = history.last() else return []
   with_change(recorded(history[..history.size - 1]), last)
-}
-
-proof fn later_tables_continue(history: [Change], earlier: Int, later: Int) {
-  claim if 0 <= earlier <= later <= history.size {
-    recorded(history[..earlier]).is_prefix_of(recorded(history[..later]))
-  }
 }

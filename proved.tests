@@ -1,11 +1,9 @@
 // The claims in proved.stet are about calls that return. These show that such calls do.
 
-const cutoff = Moment.from_seconds(1_798_761_600)
+import ./helpers { issue, jan_1, revoke }
 
-const history = [
-  Change { number: "A-1", status: :valid },
-  Change { number: "A-1", status: :revoked },
-]
+const cutoff = jan_1
+const history = [issue("A-1"), revoke("A-1")]
 
 fn answer_for(downloads: [Download]) -> Answer {
   answer_after_downloads(["A-1"], ["A-2"], cutoff, history, downloads, "A-1", cutoff)
@@ -13,22 +11,6 @@ fn answer_for(downloads: [Download]) -> Answer {
 
 fn answer_after(downloads: [Size]) -> Answer {
   answer_for(downloads.map(made => Download { made }))
-}
-
-test answer_after {
-  []           => :not_covered
-  [1]          => :valid
-  [1, 2]       => :revoked
-  [2, 1, 0, 2] => :revoked
-}
-
-test "a supplement counts once it leaves no gap" {
-  first = Download { made: 1, left_out: 0 }
-  second = Download { made: 2, left_out: 1 }
-  expect answer_for([second]) == :not_covered
-  expect answer_for([second, first]) == :valid
-  expect answer_for([second, first, second, first]) == :revoked
-  expect answer_for([Download { made: 1 }, second, Download { made: 1 }]) == :revoked
 }
 
 test "only a table for the same file is taken" {
@@ -51,6 +33,22 @@ test "a supplement acts as its table, and a device's own count is enough to catc
 
   ask_with_own_count(edit checker, whole)
   expect checker.exceptions == whole
+}
+
+test answer_after {
+  []           => :not_covered
+  [1]          => :valid
+  [1, 2]       => :revoked
+  [2, 1, 0, 2] => :revoked
+}
+
+test "a supplement counts once it leaves no gap" {
+  first = Download { made: 1, left_out: 0 }
+  second = Download { made: 2, left_out: 1 }
+  expect answer_for([second]) == :not_covered
+  expect answer_for([second, first]) == :valid
+  expect answer_for([second, first, second, first]) == :revoked
+  expect answer_for([Download { made: 1 }, second, Download { made: 1 }]) == :revoked
 }
 
 test "a later pair is accepted, and earlier or repeated ones leave it in place" {
