@@ -1,5 +1,7 @@
 // Runs a register and a checker through generated histories, beside a model that keeps every
 // permit in a Map. This sees only what a user of the package would.
+//
+// The register and the device call the package. The judge says what the device should have got.
 
 import cascade { Answer, Change, Checker, Exceptions, Mismatch, Status, Supplement }
 
@@ -21,73 +23,208 @@ type Step =
   | set_clock(Lag)          // The device's clock is now 24 hours and this many microseconds behind.
   | download_pair(u8, u8?)  // With a second age, the table is fetched at another time.
 
+fn play(steps: [Step]) {
+  var register = Register.new(Map(), Moment.epoch())
+  var device = Device { checker: Checker.open(register.file.bytes) }
+  var judge = Judge { known: register.snapshot() }
+
+  for step in steps {
+    match step {
+      :set(serial, status) => register.set("P{serial}", status)
+      :publish => register.publish()
+      :restore(age) => register.restore(age)
+      :publish_later_file => register.publish_later_file()
+      :publish_file_with_same_cutoff => register.publish_file_with_same_cutoff()
+      :publish_mistyped_file => register.publish_mistyped_file()
+      :set_clock(micros) => device.lag = 24h + 1us * micros
+      :rebuild => {
+        register.rebuild(register.file.cutoff + 1us)
+        device.checker = Checker.open(register.file.bytes)
+        judge.known = register.snapshot()
+      }
+      :download(age, request) => {
+        sent = register.recent(age) else continue
+        judge.download(sent, request, device.download(sent, request))
+      }
+      :download_pair(file_age, table_age) => {
+        file = (register.recent(file_age) else continue).file
+        sent = register.recent(table_age else file_age) else continue
+        device_time = register.file.cutoff - device.lag
+        judge.pair(file, sent, device_time, device.download_pair(file, sent, device_time))
+      }
+    }
+
+    judge.inspect(device.checker, register.permits)
+  }
+}
+
+// ## The register
+
 type Permit { issued: Moment, status: Status }
 
 type File { bytes: List<u8>, cutoff: Moment }
 
 // A table, and the register as it stood when the table was published.
-type Published { bytes: List<u8>, file: File, history: List<Change>, register: Map<Text, Permit> }
+type Published { bytes: List<u8>, file: File, history: List<Change>, permits: Map<Text, Permit> }
 
-fn file_for(register: Map<Text, Permit>, cutoff: Moment) -> File {
+// The true time is always its file's cutoff, so time only passes when it builds a later file.
+type Register {
+  file: File,
+  changes: Exceptions,
+  history: List<Change> = [],  // What has been recorded since the cutoff
+  permits: Map<Text, Permit>,
+  published: List<Published> = [],
+}
+
+fn Register.new(take permits: Map<Text, Permit>, cutoff: Moment) -> Register {
   bytes = cascade.build(
-    register.filter((_, permit) => permit.status == :valid).keys(),
-    register.filter((_, permit) => permit.status == :revoked).keys(),
+    permits.filter((_, permit) => permit.status == :valid).keys(),
+    permits.filter((_, permit) => permit.status == :revoked).keys(),
     cutoff,
   )
 
-  File { bytes, cutoff }
+  Register { changes: Exceptions.new(bytes), file: File { bytes, cutoff }, permits }
 }
 
-fn expected_answer(known: Map<Text, Permit>, number: Str) -> Answer {
-  permit = known.get(number) else return :not_covered
-  if permit.status == :revoked { :revoked } else { :valid }
+// A new permit is issued exactly at the cutoff.
+fn Register.set(edit self, number: Str, status: Status) {
+  if @history.last_where(change => change.number == number)?.status != status {
+    @history.push(Change { number, status })
+  }
+
+  @permits.get_or_insert(number, Permit { issued: @file.cutoff, status }).status = status
+  @changes.record(number, status)
 }
 
-// Gives a checker what it asked for of a published table, and returns why that was refused.
-fn fetch(edit checker: Checker, published: [u8], request: Request) -> Mismatch? {
-  whole = Exceptions.decode(published)
+fn Register.snapshot(self) -> Published {
+  Published { bytes: @changes.encode(), file: @file, history: @history, permits: @permits }
+}
+
+fn Register.publish(edit self) { @published.push(@snapshot()) }
+
+// One of the last three tables that were published.
+fn Register.recent(self, age: u8) -> Published? { @published.get(@published.size - 1 - age % 3) }
+
+// Goes back to a recent table, if it's for the current file.
+fn Register.restore(edit self, age: u8) {
+  backup = @recent(age) else return
+  if backup.file != @file { return }
+  @changes = Exceptions.decode(backup.bytes)
+  (@permits, @history) = (backup.permits, backup.history)
+}
+
+// Starts a new file, with an empty table.
+fn Register.rebuild(edit self, cutoff: Moment) {
+  self = Register { ..Register.new(@permits, cutoff), published: @published }
+}
+
+fn Register.publish_later_file(edit self) {
+  @rebuild(@file.cutoff + 1us)
+  @publish()
+}
+
+// The new table has all the changes of the old one, since the cutoff hasn't moved.
+fn Register.publish_file_with_same_cutoff(edit self) {
+  history = @history
+  @rebuild(@file.cutoff)
+  for change in history { @changes.record(change.number, change.status) }
+  @history = history
+  @publish()
+}
+
+fn Register.publish_mistyped_file(edit self) {
+  @published.push(Register.new(@permits, @file.cutoff + 24h * 3_653).snapshot())
+}
+
+// ## The device
+
+type Device {
+  checker: Checker,
+  lag: Duration = 0s,  // How far its clock is behind
+}
+
+// Gives the checker what it asked for of a published table, and returns why that was refused.
+fn Device.download(edit self, sent: Published, request: Request) -> Mismatch? {
+  whole = Exceptions.decode(sent.bytes)
   count = match request {
     :whole_table => {
-      checker.update(whole) catch mismatch { return mismatch }
+      @checker.update(whole) catch mismatch { return mismatch }
       return none
     }
     :supplement_after(given) => given
-    :from_own_count => checker.exceptions.changes.size
+    :from_own_count => @checker.exceptions.changes.size
   }
 
   arrived = Supplement.decode(whole.supplement_after(count).encode())
-  checker.apply(arrived) catch mismatch { return mismatch }
+  @checker.apply(arrived) catch mismatch { return mismatch }
   none
 }
 
-// A supplement that leaves no gap is judged as its whole table is.
-fn expected_refusal(known: [Change], sent: [Change], request: Request) -> Mismatch? {
-  if request is :supplement_after(count) and count > known.size and sent.size > known.size {
-    return :gap
-  }
-
-  if sent.first_items(known.size) == known { return none }
-  if known.first_items(sent.size) == sent { :out_of_date } else { :diverged }
-}
-
-fn fetch_pair(edit checker: Checker, file: File, sent: Published, now: Moment) -> Mismatch? {
-  checker.take_pair(file.bytes, Exceptions.decode(sent.bytes), now) catch Mismatch(mismatch) {
+fn Device.download_pair(edit self, file: File, sent: Published, now: Moment) -> Mismatch? {
+  @checker.take_pair(file.bytes, Exceptions.decode(sent.bytes), now) catch Mismatch(mismatch) {
     return mismatch
   }
 
   none
 }
 
+// ## The judge
+
+type Judge {
+  known: Published,  // The last table that the checker accepted
+}
+
+fn Judge.download(edit self, sent: Published, request: Request, refusal: Mismatch?) {
+  expect refusal == expected_refusal(@known, sent, request)
+  if refusal is none { @known = sent }
+}
+
+fn Judge.pair(edit self, file: File, sent: Published, now: Moment, refusal: Mismatch?) {
+  expect refusal == expected_pair_refusal(@known, file, sent, now)
+  if refusal is none { @known = sent }
+}
+
+// Expects the checker to show the register as it stood when the known table was published.
+fn Judge.inspect(self, checker: Checker, current: Map<Text, Permit>) {
+  expect checker.cutoff() == @known.file.cutoff
+  expect checker.exceptions.encode() == @known.bytes
+  expect checker.exceptions.changes == @known.history
+
+  // After a restore, the checker may know of a permit that the register has lost.
+  for permits in [current, @known.permits] {
+    for number, permit in permits {
+      expect checker.check(number, permit.issued) == expected_answer(@known, number)
+    }
+  }
+}
+
+// A supplement that leaves no gap is judged as its whole table is.
+fn expected_refusal(known: Published, sent: Published, request: Request) -> Mismatch? {
+  if sent.file != known.file { return :other_file }
+
+  (ours, theirs) = (known.history, sent.history)
+  if request is :supplement_after(count) and count > ours.size and theirs.size > ours.size {
+    return :gap
+  }
+
+  if theirs.first_items(ours.size) == ours { return none }
+  if ours.first_items(theirs.size) == theirs { :out_of_date } else { :diverged }
+}
+
 fn expected_pair_refusal(known: Published, file: File, sent: Published, now: Moment) -> Mismatch? {
   if sent.file != file { return :other_file }
   if file.cutoff > now + 24h { return :future_cutoff }
-  if file == known.file {
-    return expected_refusal(known.history, sent.history, :whole_table)
-  }
-
+  if file == known.file { return expected_refusal(known, sent, :whole_table) }
   if file.cutoff == known.file.cutoff { return :same_cutoff }
   if file.cutoff < known.file.cutoff { :older_file } else { none }
 }
+
+fn expected_answer(known: Published, number: Str) -> Answer {
+  permit = known.permits.get(number) else return :not_covered
+  if permit.status == :revoked { :revoked } else { :valid }
+}
+
+// ## Histories
 
 test "a checker shows the register as of its newest download" (steps: List<Step>) { play(steps) }
 
@@ -140,99 +277,4 @@ test "pairs are judged rightly beside a mistyped one, or on a clock that's about
   published: List<Step> = [:set(0, :valid), :publish_later_file, :set(0, :revoked), next]
   downloads = List.filled_by(2, _ => Step.download_pair(u8(each(0..3)), none))
   play(published + [:publish_later_file, :set_clock(each(-1..=2))] + downloads)
-}
-
-// One of the last three tables that were published.
-fn recent(published: [Published], age: u8) -> read Published? {
-  published.get(published.size - 1 - age % 3)
-}
-
-type Register {
-  file: File,
-  changes: Exceptions,
-  history: List<Change> = [],  // What has been recorded since the cutoff
-  permits: Map<Text, Permit>,
-}
-
-fn Register.new(take permits: Map<Text, Permit>, cutoff: Moment) -> Register {
-  file = file_for(permits, cutoff)
-  Register { changes: Exceptions.new(file.bytes), file, permits }
-}
-
-fn Register.publish(self) -> Published {
-  Published { bytes: @changes.encode(), file: @file, history: @history, register: @permits }
-}
-
-fn play(steps: [Step]) {
-  var register = Register.new(Map(), Moment.epoch()), published = List<Published>()
-  var checker = Checker.open(register.file.bytes), known = register.publish(), lag = 0s
-
-  for step in steps {
-    // Each permit is issued exactly at the cutoff.
-    now = register.file.cutoff
-    match step {
-      :set(serial, status) => {
-        number = "P{serial}"
-        if register.history.last_where(change => change.number == number)?.status != status {
-          register.history.push(Change { number, status })
-        }
-
-        register.permits.get_or_insert(number, Permit { issued: now, status }).status = status
-        register.changes.record(number, status)
-      }
-      :publish => published.push(register.publish())
-      :download(age, request) => {
-        sent = recent(published, age) else continue
-        refusal = fetch(edit checker, sent.bytes, request)
-        if sent.file != known.file {
-          expect refusal == :other_file
-        } else {
-          expect refusal == expected_refusal(known.history, sent.history, request)
-        }
-
-        if refusal is none { known = sent }
-      }
-      :restore(age) => {
-        backup = recent(published, age) else continue
-        if backup.file != register.file { continue }
-        register.changes = Exceptions.decode(backup.bytes)
-        (register.permits, register.history) = (backup.register, backup.history)
-      }
-      :rebuild => {
-        register = Register.new(register.permits, now + 1us)
-        checker = Checker.open(register.file.bytes)
-        known = register.publish()
-      }
-      :publish_later_file => {
-        register = Register.new(register.permits, now + 1us)
-        published.push(register.publish())
-      }
-      :publish_file_with_same_cutoff => {
-        register = Register { ..Register.new(register.permits, now), history: register.history }
-        for change in register.history { register.changes.record(change.number, change.status) }
-        published.push(register.publish())
-      }
-      :publish_mistyped_file =>
-        published.push(Register.new(register.permits, now + 24h * 3_653).publish())
-      :set_clock(micros) => lag = 24h + 1us * micros
-      :download_pair(file_age, table_age) => {
-        file = (recent(published, file_age) else continue).file
-        sent = recent(published, table_age else file_age) else continue
-        refusal = fetch_pair(edit checker, file, sent, now - lag)
-        expect refusal == expected_pair_refusal(known, file, sent, now - lag)
-        if refusal is none { known = sent }
-      }
-    }
-
-    expect checker.cutoff() == known.file.cutoff
-    expect checker.exceptions.encode() == known.bytes
-    expect checker.exceptions.changes == known.history
-
-    // After a restore, the checker may know of a permit that the register has lost.
-    for permits in [register.permits, known.register] {
-      for number, permit in permits {
-        expect checker.check(number, permit.issued) == expected_answer(known.register, number)
-      }
-    }
-  }
 }
